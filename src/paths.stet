@@ -1,0 +1,87 @@
+// The paths that helpers ask for, and the patterns that rules give them.
+
+// A path below the papers folder, such as essays/ann.txt. Each file has only one such spelling, so
+// a rule can't be dodged with essays/../key.txt.
+pub type PaperPath { pub readonly text: Text, pub readonly names: List<Text> }
+  claim @names == names_in(@text)
+  claim every name in @names { name != "" and name != "." and name != ".." }
+
+fn names_in(text: Str) -> List<Text> { text.split('/').map(name => copy name) }
+
+// Whether this can be the name of a file. A line break couldn't be sent in a request.
+pub fn is_plain_name(name: Str) -> Bool {
+  name != ""
+    and name != "."
+    and name != ".."
+    and not name.has('/')
+    and not name.has('\0')
+    and not name.has('\n')
+}
+
+pub fn PaperPath.parse(text: Str) -> PaperPath? {
+  claim (result is not none) == names_in(text).all(name => is_plain_name(name))
+  claim if result is some(path) { path.text == text }
+
+  names = names_in(text)
+  if names.all(name => is_plain_name(name)) { PaperPath { text, names } } else { none }
+}
+
+// One name in a pattern: key.txt is `exactly`, and ann-*.txt is `starred`.
+type NamePattern = exactly(Text) | starred(start: Text, end: Text)
+
+fn NamePattern.matches(self, name: Str) -> Bool {
+  match self {
+    :exactly(text) => name == text
+    :starred(start, end) => {
+      name.size - end.size >= start.size and name.starts_with(start) and name.ends_with(end)
+    }
+  }
+}
+
+// What one `read` line gives. With `is_folder`, that's all the files below the folders it names.
+pub type Pattern { names: List<NamePattern>, is_folder: Bool }
+
+pub table PatternError | message: Str {
+  not_plain            | "write a path below the papers folder, with no empty, . or .. part"
+  two_stars            | "a name can have only one *. For all that's in a folder, end with /"
+}
+
+pub fn Pattern.parse(text: Str) -> Pattern {
+  path = PaperPath.parse(text.trim_suffix("/")) else fail PatternError.not_plain
+  Pattern { names: path.names.map(name => parse_name(name)), is_folder: text.ends_with("/") }
+}
+
+fn parse_name(name: Str) -> NamePattern {
+  (start, some(end)) = name.cut('*') else return :exactly(name)
+  if end.has('*') { fail PatternError.two_stars }
+  :starred(start, end)
+}
+
+pub fn Pattern.matches(self, path: PaperPath) -> Bool {
+  // A name that's written out admits no other, so essays/ never gives essays-key/ or answers/.
+  claim if result {
+    every at in 0..@names.size {
+      at < path.names.size and (if @names[at] is :exactly(name) { path.names[at] == name })
+    }
+  }
+
+  // A star doesn't reach into a subfolder.
+  claim if result and not @is_folder { path.names.size == @names.size }
+
+  has_depth = if @is_folder {
+    path.names.size > @names.size
+  } else {
+    path.names.size == @names.size
+  }
+
+  has_depth and @agrees_with(path)
+}
+
+// Compares the names that both the pattern and the path have.
+fn Pattern.agrees_with(self, path: PaperPath) -> Bool {
+  for at in 0..min(@names.size, path.names.size) {
+    if not @names[at].matches(path.names[at]) { return false }
+  }
+
+  true
+}
