@@ -1,0 +1,51 @@
+const exam = """
+  # Summer exam
+  helper essay-checker
+    run ./check --strict # the shell sees this
+    read essays/
+
+  helper scorer
+    read answers/*.txt
+    read answer key.txt
+    run ./score
+  helper clock
+    run date
+  """
+
+fn readers_of(text: Str) -> List<Text> {
+  path = PaperPath.parse(text) else panic("the path is plain")
+  Rules.parse(exam).helpers.filter(helper => helper.may_read(path)).map(helper => "{helper.name}")
+}
+
+test "each helper has its own command and papers" {
+  expect Rules.parse(exam).helpers.map(helper => helper.command)
+    == ["./check --strict # the shell sees this", "./score", "date"]
+  expect readers_of("essays/ann.txt") == ["essay-checker"]
+  expect readers_of(each("answers/ann.txt", "answer key.txt")) == ["scorer"]
+  expect readers_of(each("answer", "key.txt", "notes.txt")).is_empty()
+}
+
+test "tabs and Windows line endings are accepted" {
+  expect Rules.parse("helper\ta\r\n\trun\tdate\r\n").helpers[0].command == "date"
+}
+
+test "a mistake is reported with its line" {
+  (text, line, words) = each(
+    ("# nothing", 1, "no helpers"),
+    ("read essays/", 1, "`helper NAME` first"),
+    ("helper a\nread essays/", 1, "no `run` line"),
+    ("helper ../a\nrun x", 1, "name can have only"),
+    ("helper a\nrun x\nrun y", 3, "already has"),
+    ("helper a\nrun x\n\nhelper a\nrun y", 4, "already a helper"),
+    ("helper a\nrun x\nread", 3, "something after `read`"),
+    ("helper a\nrun x\nread ../key", 3, "below the papers folder"),
+    ("helper a\nrun x\nhelpr b\nread key.txt", 3, "expected `helper`, `run` or `read`"),
+  )
+
+  _ = Rules.parse(text) catch mistake {
+    expect mistake.line_number == line and mistake.message.contains(words)
+    return
+  }
+
+  panic("the mistake was accepted")
+}
