@@ -1,11 +1,52 @@
-// These tests run the real main on a simulated machine.
-import server/scenarios { CommandResult, run_command }
+// These tests run the real main on a simulated machine, whose helpers only play scripts. The
+// scripts in test/ use real processes.
+import exec { Script }
+import server/scenarios { CommandResult, run_command, start_command, wait }
 
-test "a mistake in the rules stops the run" with scenarios {
-  scenarios.run(main, autostart: false, files: [("rules", "helper a\nrun x\nread /key")], () => {
-    expect run_command("run --rules rules") == CommandResult {
+with scenarios
+
+const run_line = "run --rules rules"
+
+fn with_rules(text: Str, scene: fn()) {
+  scenarios.run(main, autostart: false, files: [("rules", text)], () => {
+    Exec.register("/bin/sh", Script { steps: [:sleep(1m)] }, ["work"])
+    Exec.register("/bin/sh", Script { code: 3 }, ["break"])
+    Exec.register("/bin/sh", Script { steps: [:sleep(24h)], ignores_signals: true }, ["hang"])
+    scene()
+  })
+}
+
+test "a mistake in the rules stops the run before any helper starts" {
+  with_rules("helper a\nrun work\nread /key", () => {
+    expect run_command(run_line) == CommandResult {
       exit_code: 2,
       stderr: "gatekeeper: \"rules\", line 3: write a path below the papers folder, with no empty, . or .. part\n",
     }
+
+    expect Exec.calls.is_empty()
+  })
+}
+
+test "the helpers run side by side" {
+  with_rules("helper a\nrun work\nhelper b\nrun work", () => {
+    expect start_command(run_line).wait_for_exit(70s) == 0
+    expect Exec.calls.size == 2
+  })
+}
+
+test "a helper that fails is reported, and the others go on" {
+  with_rules("helper a\nrun break\nhelper b\nrun work", () => {
+    expect run_command(run_line)
+      == CommandResult { exit_code: 1, stderr: "gatekeeper: a failed with exit code 3\n" }
+  })
+}
+
+test "SIGTERM stops the helpers, even one that ignores it" {
+  with_rules("helper a\nrun work\nhelper b\nrun hang", () => {
+    process = start_command(run_line)
+    wait(1s)
+    process.signal(:term)
+    expect process.wait_for_exit(5s) == 143
+    expect process.stderr() == "gatekeeper: a was stopped\ngatekeeper: b was stopped\n"
   })
 }
