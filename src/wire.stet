@@ -1,0 +1,92 @@
+// The conversation on the socket, which README.md describes. Both ends use this module.
+import error
+import io
+import net
+import streams
+import system
+import tasks
+
+// This is far longer than any path that Linux takes.
+const max_line_bytes = 65_536
+
+// Why a conversation couldn't go on.
+pub table Broken | message: Str {
+  hung_up        | "the other end hung up"
+  too_slow       | "the other end took too long"
+  stopped        | "the gatekeeper was stopping"
+  long_line      | "a line was too long"
+  unexpected     | "the other end sent something unexpected"
+  wrong_size     | "the body wasn't the size that it said"
+}
+
+fn broken_by(e: error.Error) -> Broken {
+  if e.cause is :timed_out { :too_slow } else if e.cause is :stopped { :stopped } else { :hung_up }
+}
+
+pub unique type Channel { pub readonly connection: net.Conn, input: streams.Buffer }
+
+pub fn Channel.new(take connection: net.Conn) -> Channel {
+  Channel { connection, input: streams.Buffer.new() }
+}
+
+// A helper may read a paper as slowly as it likes, so a write has no time limit.
+fn Channel.send(self, bytes: [u8]) {
+  tasks.idle_write_timeout(forever, () => @connection.add(bytes)) catch e { fail broken_by(e) }
+}
+
+// A file's name needn't be UTF-8, so lines are converted as names are.
+pub fn Channel.send_line(self, line: Str) {
+  require not line.has('\n')
+
+  @send(concat([system.raw_name_bytes(line), "\n"]))
+}
+
+// Sends the closing line only if the file didn't change, so a mix of two versions isn't accepted.
+pub fn Channel.send_file(self, file: io.File) {
+  file.fail_if_changed(() => {
+    size = file.size()
+    @send_line("{size}")
+    file.read_with(max_bytes: size, chunk => @send(chunk))
+  }) catch e {
+    Net.shutdown(@connection)  // Anything that followed would be taken for the rest of the file.
+    fail e
+  }
+
+  @send_line("end")
+}
+
+fn Channel.wait_for_more(edit self) {
+  chunk = @connection.next() catch e { fail broken_by(e) }
+  @input.push(chunk else fail Broken.hung_up)
+}
+
+pub fn Channel.receive_line(edit self) -> Text {
+  loop {
+    (line, rest) = @input.buffered().cut('\n')
+    if line.size > max_line_bytes { fail Broken.long_line }
+    if rest is not none {
+      text = system.decode_file_name(line)
+      @input.skip(line.size + 1)
+      return text
+    }
+
+    @wait_for_more()
+  }
+}
+
+// Passes a body to `add` in pieces, and returns its size. It fails unless all of it came, so the
+// pieces mustn't be trusted until it returns.
+pub fn Channel.receive_body<E>(edit self, add: fn([u8]) fails E) -> Size {
+  announced = @receive_line().parse_digits(10) else fail Broken.unexpected
+  size = Size.of(announced) else fail Broken.unexpected
+  var left = size
+  while left > 0 {
+    if @input.is_empty() { @wait_for_more() }
+    count = min(left, @input.size())
+    add(@input.read(count))
+    left -= count
+  }
+
+  if @receive_line() != "end" { fail Broken.wrong_size }
+  size
+}

@@ -1,0 +1,76 @@
+import fake_net
+import system { FakeDisk }
+import ./machine { channel_pair }
+
+with Fs, Disk, FileInfo, FileControl = FakeDisk.new(),
+  fake_net.Network = fake_net.new_fake_network(fake_net.Faults { short_io_per_1000: 500 }),
+  Net = fake_net.FakeNet {},
+  Sockets = fake_net.FakeSockets {}
+
+fn body_from(edit channel: Channel) -> List<u8> {
+  var body = List<u8>()
+  _ = channel.receive_body(piece => body.extend(piece))
+  body
+}
+
+// Returns the body that's received when the other end sends these bytes and hangs up.
+fn body_in(bytes: [u8]) -> List<u8> {
+  var (near, far) = channel_pair()
+  tasks.all(
+    () => body_from(edit near),
+    () => {
+      far.send(bytes)
+      Net.shutdown(far.connection)
+    },
+  ).0
+}
+
+test "a file arrives as it is" (contents: List<u8>) {
+  Fs.files["paper"] = contents
+  var (near, far) = channel_pair()
+  expect tasks.all(() => body_from(edit near), () => far.send_file(io.open("paper"))).0 == contents
+}
+
+test "a body that's cut short anywhere is refused" {
+  whole = "8\nend\nend\nend\n"
+  expect body_in(whole) == "end\nend\n"
+  expect body_in(whole.bytes[..each(0..whole.size)]) fails Broken.hung_up
+}
+
+test "a body whose size is wrong is refused" {
+  expect body_in(each("2\nabcend\n", "4\nabcend\n")) fails Broken.wrong_size
+  expect body_in(
+    each("-1\nend\n", "\nend\n", "99999999999999999999\nend\n")
+  ) fails Broken.unexpected
+}
+
+test "a line can't fill the memory" { expect body_in("1".repeat(70_000)) fails Broken.long_line }
+
+test "a reader may pause for as long as it likes" {
+  Fs.files["paper"] = List.filled(300_000, u8(7))
+  var (near, far) = channel_pair()
+  (body, _) = tasks.all(
+    () => {
+      _ = tasks.sleep(1h)
+      body_from(edit near)
+    },
+    () => far.send_file(io.open("paper")),
+  )
+
+  expect body == Fs.files["paper"]
+}
+
+test "a file that changes while it's sent has no closing line" {
+  Fs.files["paper"] = List.filled(300_000, u8(7))
+  var (near, far) = channel_pair()
+  _ = tasks.all(
+    () => {
+      _ = tasks.sleep(1s)
+      io.open_to_write("paper").add("more")
+      expect body_from(edit near) fails Broken.hung_up
+    },
+    () => {
+      expect far.send_file(io.open("paper")) fails io.Error { reason: :changed, .. }
+    },
+  )
+}
