@@ -1,0 +1,109 @@
+// Answers one request: finds out who is calling, asks the rules, logs the decision and acts on it.
+import file_details
+import io
+import net
+import tasks
+import ./audit { Outcome, Visit }
+import ./callers { Roster }
+import ./paths { PaperPath }
+import ./rules { Helper }
+import ./wire { Broken, Channel }
+
+// This keeps a silent stranger from holding a connection forever.
+const time_to_ask = 1m
+
+// `papers` is held open, and follows no link at any step of a path. So there's no moment between a
+// check and the open at which one could be swapped in.
+pub data Gate { roster: Roster, papers: io.Folder, log: Path }
+
+table Refusal     | message: Str {
+  stranger        | "the caller wasn't traced to a helper"
+  unknown_request | "there's no such request"
+  not_plain       | "a path has to be below the papers folder, with no empty, . or .. part"
+  not_allowed     | "the rules don't give this helper that paper"
+  missing         | "there's no such paper"
+  not_a_file      | "that isn't a regular file"
+  link            | "the path has a symbolic link in it"
+  hard_link       | "the file has a second hard link"
+}
+
+pub fn Gate.answer(self, take connection: net.Conn) {
+  // A paper is opened only if the rules give it to the helper that the caller was traced to.
+  claim before io.Folder.open(_, opened) {
+    any Roster.identify(_, _) returned caller {
+      caller.helper is some(helper)
+        and any PaperPath.parse(_) returned some(path) {
+          path.text == opened and helper.may_read(path)
+        }
+    }
+  }
+
+  // Nothing is handed over until its grant is in the log, and no request goes unrecorded.
+  claim before Channel.send_file(_, _) { audit.record(outcome: :granted) returned _ }
+  claim audit.record called
+
+  // There's no other way to a file.
+  claim never uses files except [
+    io.Folder.open,
+    file_details.metadata_of,
+    Channel.send_file,
+    audit.record,
+    Roster.identify,
+  ]
+
+  var channel = Channel.new(connection)
+  request = tasks.limit_waits(time_to_ask, () => channel.receive_line()) catch e {
+    visit = Visit { caller: @roster.identify(channel.connection), request: "" }
+    return @turn_down(channel, visit, :refused, e.message)
+  }
+
+  visit = Visit { caller: @roster.identify(channel.connection), request }
+  @serve(edit channel, visit) catch e {
+    match e {
+      Refusal(refusal) => @turn_down(channel, visit, :refused, refusal.message)
+      Broken(broken) => @turn_down(channel, visit, :failed, broken.message)
+      io.Error(failure) => @turn_down(channel, visit, :failed, failure.unquoted())
+    }
+  }
+}
+
+fn Gate.turn_down(self, channel: Channel, visit: Visit, outcome: Outcome, reason: Str) {
+  audit.report(@log, visit, outcome, reason)
+
+  // The caller may have gone, and then there's nobody to tell.
+  channel.send_line("{outcome.name} {reason.replace("\n", " ")}") catch _ {}
+}
+
+fn Gate.serve(self, edit channel: Channel, visit: Visit) {
+  helper = visit.caller.helper else fail Refusal.stranger
+  match visit.request.cut(' ') {
+    ("get", some(path)) => {
+      paper = @open_paper(helper, path)
+      @grant(channel, visit)
+      channel.send_file(paper)
+    }
+    else => fail Refusal.unknown_request
+  }
+}
+
+fn Gate.grant(self, channel: Channel, visit: Visit) {
+  audit.record(@log, visit, :granted)
+  channel.send_line("ok")
+}
+
+// The rules are asked before the disk, so a refusal doesn't tell whether a forbidden paper exists.
+fn Gate.open_paper(self, helper: Helper, requested: Str) -> io.File {
+  path = PaperPath.parse(requested) else fail Refusal.not_plain
+  if not helper.may_read(path) { fail Refusal.not_allowed }
+  paper = @papers.open(path.text) catch e {
+    match e.reason {
+      :link => fail Refusal.link
+      :missing | :not_folder => fail Refusal.missing
+      :is_folder | :not_file => fail Refusal.not_a_file
+      else => fail e
+    }
+  }
+
+  if file_details.metadata_of(paper).links > 1 { fail Refusal.hard_link }
+  paper
+}

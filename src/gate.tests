@@ -1,0 +1,154 @@
+import fake_net
+import json
+import sockets
+import system { FakeDisk, FakeLog }
+import ./callers { Launched }
+import ./kernel { Kernel, ProcessId, Status }
+import ./rules { Rules }
+
+// The gatekeeper's pid is 10, and these are its children, apart from the stranger.
+table Who  | pid: Int {
+  essays   | 11
+  scorer   | 12
+  stranger | 20
+}
+
+shared type FakeKernel { callers: List<(net.ConnId, Int)> = [] }
+
+fn FakeKernel.connect(edit self, connection: net.ConnId, pid: Int) {
+  @callers.push((connection, pid))
+}
+
+FakeKernel is Kernel {
+  fn status(self, pid: Int) -> Kernel.status {
+    :found(Status { id: ProcessId { pid, started: 1 }, parent: if pid < 20 { 10 } else { 0 } })
+  }
+
+  fn caller_pid(self, connection: net.Conn) -> Int? {
+    @callers.last_where(caller => caller.0 == connection.id())?.1
+  }
+
+  fn is_caller_alive(self, _connection: net.Conn) -> Bool { true }
+}
+
+fn disk() -> FakeDisk {
+  var fake = FakeDisk.new()
+  fake.write_file("papers/essays/ann.txt", "an essay")
+  fake.write_file("papers/essays/late/bo.txt", "a late essay")
+  fake.write_file("papers/key.txt", "the key")
+  fake.write_file("outside/ann.txt", "a secret")
+  fake
+}
+
+with Fs, Disk, FileInfo, FileControl = disk(),
+  Kernel = FakeKernel {},
+  Log = FakeLog.new(),
+  fake_net.Network = fake_net.new_fake_network(fake_net.no_faults),
+  Net = fake_net.FakeNet {},
+  Sockets = fake_net.FakeSockets {}
+
+fn new_gate() -> Gate {
+  helpers =
+    Rules.parse("helper essays\nrun x\nread essays/\nhelper scorer\nrun y\nread key.txt").helpers
+  launched = [Who.essays, Who.scorer].map(who => {
+    Launched { root: ProcessId { pid: who.pid, started: 1 }, helper: helpers[Int(who)] }
+  })
+
+  Gate {
+    roster: Roster { gatekeeper_pid: 10, launched },
+    papers: io.Folder.open_to_read("papers"),
+    log: "log",
+  }
+}
+
+// Sends these bytes and no more, and returns all that comes back.
+fn Gate.ask(self, who: Who, bytes: [u8]) -> Text {
+  :ok(near, far) = Sockets.pair() else panic("the fake has sockets")
+  Kernel.connect(far.id(), who.pid)
+  near.add(bytes)
+  Net.shutdown(near)
+  @answer(far)
+  var reply = List<u8>()
+  while near.next() is some(chunk) { reply.append(chunk) }
+  reply.utf8_lossy()
+}
+
+fn ask(who: Who, bytes: [u8]) -> Text { new_gate().ask(who, bytes) }
+
+fn refusal(reason: Refusal) -> Text { "refused {reason.message}\n" }
+
+fn logged() -> List<Text> {
+  io.read_text("log").lines().map(line => {
+    entry = json.decode<audit.Entry>(line)
+    "{entry.outcome} {entry.helper else "-"} {entry.request}"
+  })
+}
+
+test "each helper gets its own papers and no others, and it's all logged" {
+  expect ask(:essays, "get essays/ann.txt\n") == "ok\n8\nan essayend\n"
+  expect ask(:essays, "get key.txt\n") == refusal(:not_allowed)
+  expect ask(:scorer, "get key.txt\n") == "ok\n7\nthe keyend\n"
+  expect ask(:stranger, "get key.txt\n") == refusal(:stranger)
+  expect logged() == [
+    "granted essays get essays/ann.txt",
+    "refused essays get key.txt",
+    "granted scorer get key.txt",
+    "refused - get key.txt",
+  ]
+}
+
+test "a refusal doesn't tell whether a forbidden paper exists" {
+  expect ask(:scorer, each("get essays/ann.txt\n", "get essays/nobody.txt\n"))
+    == refusal(:not_allowed)
+}
+
+test "a request that makes no sense is refused and logged" {
+  (request, expected) = each(
+    ("get essays/../key.txt\n", refusal(:not_plain)),
+    ("get /outside/ann.txt\n", refusal(:not_plain)),
+    ("get essays/nobody.txt\n", refusal(:missing)),
+    ("get essays/late\n", refusal(:not_a_file)),
+    ("as scorer get key.txt\n", refusal(:unknown_request)),
+    ("get essays/ann.txt", "refused the other end hung up\n"),
+  )
+
+  expect ask(:essays, request) == expected
+  expect logged().size == 1 and logged()[0].starts_with("refused essays")
+}
+
+test "no link is followed, wherever it leads" {
+  file_details.make_symlink("../key.txt", "papers/essays/key")
+  file_details.make_symlink("../../outside", "papers/essays/out")
+  file_details.make_hard_link("outside/ann.txt", "papers/essays/hard")
+  expect ask(:essays, each("get essays/key\n", "get essays/out/ann.txt\n")) == refusal(:link)
+  expect ask(:essays, "get essays/hard\n") == refusal(:hard_link)
+}
+
+test "nothing is granted when the log can't be written" {
+  Fs.free_bytes = 0
+  expect ask(:scorer, "get key.txt\n").starts_with("failed log: ")
+  expect Log.lines.any(line => line.contains("wasn't logged"))
+}
+
+table Piece | text: Str {
+  essays    | "essays"
+  key       | "key.txt"
+  ann       | "ann.txt"
+  outside   | "outside"
+  up        | ".."
+  here      | "."
+  empty     | ""
+  link      | "link"
+}
+
+test "however a path is spelled, the essay checker gets only essays" (pieces: List<Piece>) {
+  file_details.make_symlink("..", "papers/essays/link")
+  path = pieces.map(piece => piece.text).join("/")
+  reply = ask(:essays, "get essays/{path}\n")
+  expect if path == "ann.txt" { reply.contains("an essay") } else { reply.starts_with("refused ") }
+}
+
+test "whatever a stranger sends, it's refused in one line of the log" (bytes: List<u8>) {
+  expect ask(:stranger, concat([bytes, "\n"])) == refusal(:stranger)
+  expect logged().size == 1
+}
