@@ -14,10 +14,10 @@ pub port Kernel {
   status(pid: Int) readonly within forever -> found(Status) | unknown
 
   // The pid of the process that made this connection. It may belong to another process by now.
-  caller_pid(connection: net.Conn) readonly -> Int?
+  caller_pid(connection: net.Conn) -> Int?
 
   // Whether the very process that made this connection still has that pid.
-  is_caller_alive(connection: net.Conn) readonly -> Bool
+  is_caller_alive(connection: net.Conn) -> Bool
 }
 
 // This works in a canceled task too, so that a shutdown doesn't make a helper look like a stranger.

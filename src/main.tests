@@ -5,15 +5,20 @@ import server/scenarios { CommandResult, run_command, start_command, wait }
 
 with scenarios
 
-const run_line = "run --rules rules"
+const run_line = "run --rules rules --papers papers --results results"
 
 fn with_rules(text: Str, scene: fn()) {
-  scenarios.run(main, autostart: false, files: [("rules", text)], () => {
-    Exec.register("/bin/sh", Script { steps: [:sleep(1m)] }, ["work"])
-    Exec.register("/bin/sh", Script { code: 3 }, ["break"])
-    Exec.register("/bin/sh", Script { steps: [:sleep(24h)], ignores_signals: true }, ["hang"])
-    scene()
-  })
+  scenarios.run(
+    main,
+    autostart: false,
+    files: [("rules", text), ("papers/key.txt", "the key")],
+    () => {
+      Exec.register("/bin/sh", Script { steps: [:sleep(1m)] }, ["work"])
+      Exec.register("/bin/sh", Script { code: 3 }, ["break"])
+      Exec.register("/bin/sh", Script { steps: [:sleep(24h)], ignores_signals: true }, ["hang"])
+      scene()
+    },
+  )
 }
 
 test "a mistake in the rules stops the run before any helper starts" {
@@ -48,5 +53,24 @@ test "SIGTERM stops the helpers, even one that ignores it" {
     process.signal(:term)
     expect process.wait_for_exit(5s) == 143
     expect process.stderr() == "gatekeeper: a was stopped\ngatekeeper: b was stopped\n"
+  })
+}
+
+test "the results can't be among the papers, where a rule could give them away" {
+  with_rules("helper a\nrun work", () => {
+    result =
+      run_command("run --rules rules --papers papers --results {each("papers/out", "papers", ".")}")
+    expect result.exit_code == 2 and result.stderr.contains("separate folders")
+  })
+}
+
+test "two gatekeepers can't share a results folder" {
+  with_rules("helper a\nrun work", () => {
+    first = start_command(run_line)
+    wait(1s)
+    expect run_command(run_line)
+      == CommandResult { exit_code: 2, stderr: "gatekeeper: another gatekeeper is using results\n" }
+
+    expect first.wait_for_exit(70s) == 0
   })
 }
