@@ -5,5 +5,6 @@ limits src/main.stet
   may read $--rules, $--papers, /proc
   may edit $--results
   may listen on $--results/socket
+  may connect to $GATEKEEPER_SOCKET
   may run /bin/sh -c *
   only src/launch may use programs, exec.any_program

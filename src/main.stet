@@ -1,13 +1,19 @@
 // Launches marking helpers, and serves each only the exam files that it's allowed.
 import cli
+import error
 import io
+import settings
 import sockets
+import system
+import ./client
 import ./launch
 import ./session
+import ./wire
 
 // Launches marking helpers, and serves each only the exam files that it's allowed.
 type Command =
-  | run(Run)  // launch the helpers, and serve them until they've all ended
+  | run(Run)         // launch the helpers, and serve them until they've all ended
+  | get(path: Text)  // in a helper: print a paper
 
 data Run {
   rules: cli.File,    // the helpers, and what each may read
@@ -39,9 +45,27 @@ fn run(options: Run) -> u8 {
   exit_code
 }
 
+fn report(exit_code: u8, message: Str) -> u8 {
+  io.report(exit_code, "gatekeeper: {system.unquoted_line(message)}")
+}
+
 fn main() -> u8 {
   command = cli.read<Command>("gatekeeper") catch e { return cli.report(e) }
-  match command {
-    :run(options) => run(options)
+  {
+    match command {
+      :run(options) => return run(options)
+      :get(path) => client.get(path)
+    }
+  } catch e {
+    return match e {
+      client.Denial(:refused(reason)) => report(1, "refused: {reason}")
+      error.Error(problem) => report(2, "{problem}")
+      settings.Invalid(problem) => report(2, "{problem}")
+      client.Denial(:failed(reason)) => report(3, "failed: {reason}")
+      wire.Broken(broken) => report(3, "failed: {broken.message}")
+      io.Error(problem) => report(3, "failed: {problem}")
+    }
   }
+
+  0
 }

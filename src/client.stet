@@ -1,0 +1,38 @@
+// The commands that a helper runs to talk to the gatekeeper.
+import error
+import io
+import net
+import settings
+import ./wire { Broken, Channel }
+
+// The gatekeeper said no, or tried and couldn't.
+pub type Denial = refused(Text) | failed(Text)
+
+// Writes the paper to standard output as it arrives.
+pub fn get(path: Str) {
+  var channel = send_request("get {path}")
+  _ = channel.receive_body(piece => io.write_stdout(piece))
+}
+
+// Returns once the request has been granted.
+fn send_request(request: Str) -> Channel {
+  // Otherwise the part before the break would be taken for the whole name.
+  if request.has('\n') { fail error.other("a name can't have a line break in it") }
+  socket = settings.path("GATEKEEPER_SOCKET")
+    else fail error.other("GATEKEEPER_SOCKET isn't set, so this wasn't started by a helper")
+
+  var channel = Channel.new(net.connect_at(socket))
+  channel.send_line(request)
+  receive_ok(edit channel)
+  channel
+}
+
+fn receive_ok(edit channel: Channel) {
+  reply = channel.receive_line()
+  match reply.cut(' ') {
+    ("ok", none) => {}
+    ("refused", some(reason)) => fail Denial.refused(reason)
+    ("failed", some(reason)) => fail Denial.failed(reason)
+    else => fail Broken.unexpected
+  }
+}
