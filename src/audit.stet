@@ -4,8 +4,9 @@ import json { Json }
 import system
 import ./callers { Caller }
 
-// A request is granted or refused, or fails. One that was granted may still fail afterward.
-pub type Outcome = granted | refused | failed
+// A request is granted or refused, or fails. One that was granted may still fail afterward, and
+// marks get a second entry once they're saved.
+pub type Outcome = granted | refused | failed | saved
 
 // `helper` is left out for a stranger. JSON's escapes keep a request from forging a line.
 pub data Entry is Json {

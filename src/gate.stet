@@ -14,7 +14,7 @@ const time_to_ask = 1m
 
 // `papers` is held open, and follows no link at any step of a path. So there's no moment between a
 // check and the open at which one could be swapped in.
-pub data Gate { roster: Roster, papers: io.Folder, log: Path }
+pub data Gate { roster: Roster, papers: io.Folder, marks: io.Folder, log: Path }
 
 table Refusal     | message: Str {
   stranger        | "the caller wasn't traced to a helper"
@@ -25,6 +25,7 @@ table Refusal     | message: Str {
   not_a_file      | "that isn't a regular file"
   link            | "the path has a symbolic link in it"
   hard_link       | "the file has a second hard link"
+  marks_name      | "marks need a file name with no / in it and no . at its start"
 }
 
 pub fn Gate.answer(self, take connection: net.Conn) {
@@ -38,8 +39,16 @@ pub fn Gate.answer(self, take connection: net.Conn) {
     }
   }
 
-  // Nothing is handed over until its grant is in the log, and no request goes unrecorded.
+  // Marks go only to the folder of the helper that the caller was traced to.
+  claim before io.Folder.save_with(path: saved) {
+    any Roster.identify(_, _) returned caller {
+      caller.helper is some(helper) and saved.starts_with("{helper.name}/")
+    }
+  }
+
+  // Nothing is handed over or saved until its grant is in the log, and no request goes unrecorded.
   claim before Channel.send_file(_, _) { audit.record(outcome: :granted) returned _ }
+  claim before io.Folder.save_with { audit.record(outcome: :granted) returned _ }
   claim audit.record called
 
   // There's no other way to a file.
@@ -47,6 +56,8 @@ pub fn Gate.answer(self, take connection: net.Conn) {
     io.Folder.open,
     file_details.metadata_of,
     Channel.send_file,
+    io.Folder.make_folders,
+    io.Folder.save_with,
     audit.record,
     Roster.identify,
   ]
@@ -82,6 +93,13 @@ fn Gate.serve(self, edit channel: Channel, visit: Visit) {
       @grant(channel, visit)
       channel.send_file(paper)
     }
+    ("marks", some(name)) => {
+      // A leading dot is for the temporary file of a save that's under way.
+      if not paths.is_plain_name(name) or name.starts_with(".") { fail Refusal.marks_name }
+      @grant(channel, visit)
+      @save_marks(edit channel, helper, name)
+      @confirm_saved(channel, visit)
+    }
     else => fail Refusal.unknown_request
   }
 }
@@ -106,4 +124,16 @@ fn Gate.open_paper(self, helper: Helper, requested: Str) -> io.File {
 
   if file_details.metadata_of(paper).links > 1 { fail Refusal.hard_link }
   paper
+}
+
+// The marks go to a temporary file, which takes the name only when the whole body has come.
+fn Gate.save_marks(self, edit channel: Channel, helper: Helper, name: Str) {
+  @marks.make_folders(helper.name)
+  @marks.save_with("{helper.name}/{name}", add => { _ = channel.receive_body(add) })
+}
+
+// The marks are saved by now, so nothing that goes wrong here is reported as a failed request.
+fn Gate.confirm_saved(self, channel: Channel, visit: Visit) {
+  audit.record(@log, visit, :saved) catch e { Log.line("gatekeeper: a save wasn't logged: {e}") }
+  channel.send_line("ok") catch _ {}
 }

@@ -1,5 +1,6 @@
 import fake_net
 import json
+import sim
 import sockets
 import system { FakeDisk, FakeLog }
 import ./callers { Launched }
@@ -37,6 +38,7 @@ fn disk() -> FakeDisk {
   fake.write_file("papers/essays/late/bo.txt", "a late essay")
   fake.write_file("papers/key.txt", "the key")
   fake.write_file("outside/ann.txt", "a secret")
+  fake.write_file("marks/scorer/ann", "old")
   fake
 }
 
@@ -57,19 +59,21 @@ fn new_gate() -> Gate {
   Gate {
     roster: Roster { gatekeeper_pid: 10, launched },
     papers: io.Folder.open_to_read("papers"),
+    marks: io.Folder.open_to_edit("marks"),
     log: "log",
   }
 }
 
-// Sends these bytes and no more, and returns all that comes back.
+// Sends these bytes and no more, and returns all that comes back. A simulation may refuse or break
+// the connection, and then either of those is cut short.
 fn Gate.ask(self, who: Who, bytes: [u8]) -> Text {
-  :ok(near, far) = Sockets.pair() else panic("the fake has sockets")
+  :ok(near, far) = Sockets.pair() else return ""
   Kernel.connect(far.id(), who.pid)
-  near.add(bytes)
+  near.add(bytes) catch _ {}
   Net.shutdown(near)
   @answer(far)
   var reply = List<u8>()
-  while near.next() is some(chunk) { reply.append(chunk) }
+  while (near.next() catch _ { none }) is some(chunk) { reply.append(chunk) }
   reply.utf8_lossy()
 }
 
@@ -151,4 +155,59 @@ test "however a path is spelled, the essay checker gets only essays" (pieces: Li
 test "whatever a stranger sends, it's refused in one line of the log" (bytes: List<u8>) {
   expect ask(:stranger, concat([bytes, "\n"])) == refusal(:stranger)
   expect logged().size == 1
+}
+
+const new_marks = "marks ann\n5\nnewerend\n"
+
+test "marks are saved in the sender's own folder" {
+  expect ask(:essays, new_marks) == "ok\nok\n"
+  expect io.read_text("marks/essays/ann") == "newer" and io.read_text("marks/scorer/ann") == "old"
+  expect logged() == ["granted essays marks ann", "saved essays marks ann"]
+}
+
+test "marks can't be sent to another folder, or by a stranger" {
+  name = each("../scorer/ann", "scorer/ann", "/marks/scorer/ann", "..", ".hidden", "")
+  expect ask(:essays, "marks {name}\n1\nxend\n") == refusal(:marks_name)
+  expect ask(:stranger, new_marks) == refusal(:stranger)
+  expect io.list_names("marks") == ["scorer"] and io.read_text("marks/scorer/ann") == "old"
+}
+
+test "a helper that dies at any byte leaves the earlier marks, and nothing else" {
+  _ = ask(:scorer, new_marks.bytes[..each(0..new_marks.size)])
+  expect io.list_names("marks/scorer") == ["ann"] and io.read_text("marks/scorer/ann") == "old"
+  expect logged().last() is some(entry)
+    and (entry.starts_with("failed") or entry.starts_with("refused"))
+}
+
+test "marks whose size was miscounted aren't saved" {
+  expect ask(:scorer, "marks ann\n4\ncaféend\n") == "ok\nfailed {Broken.wrong_size.message}\n"
+  expect io.read_text("marks/scorer/ann") == "old"
+}
+
+test "whenever the power fails, the marks are the old ones or the new, and a save was logged" {
+  gate = new_gate()
+  changes = each(0..=20)
+  Disk.power_loss_after = changes
+  reply = gate.ask(:scorer, new_marks)
+  if changes == 20 { expect reply == "ok\nok\n" }  // So no change was left out.
+  Disk.restart(each(0..10))
+  marks = io.read_text("marks/scorer/ann")
+  expect marks == "newer" or (marks == "old" and reply != "ok\nok\n")
+  if marks == "newer" { expect io.read_text("log").contains(`"granted"`) }
+}
+
+test "helpers that call at once on a failing disk get their own answers, and no marks are mixed" {
+  gate = new_gate()
+  requests: List<(Who, Text)> = [
+    (:scorer, new_marks),
+    (:scorer, "marks ann\n7\nnewest!end\n"),
+    (:scorer, "marks ann\n9\ncut"),
+    (:essays, "get key.txt\n"),
+  ]
+
+  replies = simulate(() => tasks.map(requests, ((who, request)) => gate.ask(who, request)))
+  marks = io.read_text("marks/scorer/ann")
+  expect marks is "old" | "newer" | "newest!"
+  if replies.has("ok\nok\n") { expect marks != "old" }
+  expect replies[2] != "ok\nok\n" and not replies[3].contains("the key")
 }

@@ -29,12 +29,13 @@ pub fn run(rules_file: Path, papers_folder: Path, results: Path) -> Bool {
     fail error.other("another gatekeeper is using {results}")
   }
 
+  marks = io.Folder.open_or_create("{results}/marks")
   socket: Path = "{results}/socket"
   listener = net.listen_at(socket)
 
   // Nothing is accepted until the roster is complete, so an early caller just waits.
   (roster, running) = launch.start_all(exam.helpers, helper_settings(socket))
-  gate = Gate { roster, papers, log: "{results}/access.log" }
+  gate = Gate { roster, papers, marks, log: "{results}/access.log" }
   has_succeeded = tasks.cancel_when(
     () => {
       all_succeeded = launch.wait_for_all(running)
