@@ -1,5 +1,6 @@
 // The commands that a helper runs to talk to the gatekeeper.
 import error
+import file_details
 import io
 import net
 import settings
@@ -12,6 +13,20 @@ pub type Denial = refused(Text) | failed(Text)
 pub fn get(path: Str) {
   var channel = send_request("get {path}")
   _ = channel.receive_body(piece => io.write_stdout(piece))
+}
+
+// Returns once the marks are saved. They can't come from a pipe, whose end looks the same whether
+// its writer finished or died.
+pub fn send_marks(name: Str, path: Path) {
+  file = file_details.open_regular_file(path) catch e {
+    fail error.other("can't send marks from {e}")
+  }
+
+  var channel = send_request("marks {name}")
+
+  // The gatekeeper hangs up early if it can't save them, and its reply then says why.
+  channel.send_file(file) catch Broken(_) { Net.shutdown(channel.connection) }
+  receive_ok(edit channel)
 }
 
 // Returns once the request has been granted.
