@@ -9,9 +9,13 @@ import ./wire { Broken, Channel }
 // The gatekeeper said no, or tried and couldn't.
 pub type Denial = refused(Text) | failed(Text)
 
-// Writes the paper to standard output as it arrives.
-pub fn get(path: Str) {
-  var channel = send_request("get {path}")
+pub fn get(path: Str) { print_body("get {path}") }
+
+pub fn list() { print_body("list") }
+
+// Writes it to standard output as it arrives.
+fn print_body(request: Str) {
+  var channel = send_request(request)
   _ = channel.receive_body(piece => io.write_stdout(piece))
 }
 

@@ -2,9 +2,11 @@
 import file_details
 import io
 import net
+import system
 import tasks
 import ./audit { Outcome, Visit }
 import ./callers { Roster }
+import ./listing
 import ./paths { PaperPath }
 import ./rules { Helper }
 import ./wire { Broken, Channel }
@@ -48,6 +50,7 @@ pub fn Gate.answer(self, take connection: net.Conn) {
 
   // Nothing is handed over or saved until its grant is in the log, and no request goes unrecorded.
   claim before Channel.send_file(_, _) { audit.record(outcome: :granted) returned _ }
+  claim before Channel.send_body(_, _) { audit.record(outcome: :granted) returned _ }
   claim before io.Folder.save_with { audit.record(outcome: :granted) returned _ }
   claim audit.record called
 
@@ -56,6 +59,7 @@ pub fn Gate.answer(self, take connection: net.Conn) {
     io.Folder.open,
     file_details.metadata_of,
     Channel.send_file,
+    listing.papers_matching,
     io.Folder.make_folders,
     io.Folder.save_with,
     audit.record,
@@ -92,6 +96,11 @@ fn Gate.serve(self, edit channel: Channel, visit: Visit) {
       paper = @open_paper(helper, path)
       @grant(channel, visit)
       channel.send_file(paper)
+    }
+    ("list", none) => {
+      lines = listing.papers_matching(@papers, helper.patterns).map(path => "{path.text}\n")
+      @grant(channel, visit)
+      channel.send_body(system.raw_name_bytes(lines.join("")))
     }
     ("marks", some(name)) => {
       // A leading dot is for the temporary file of a save that's under way.

@@ -101,6 +101,13 @@ test "each helper gets its own papers and no others, and it's all logged" {
   ]
 }
 
+test "a list has just the caller's papers" {
+  expect ask(:essays, "list\n") == "ok\n34\nessays/ann.txt\nessays/late/bo.txt\nend\n"
+  expect ask(:scorer, "list\n") == "ok\n8\nkey.txt\nend\n"
+  expect ask(:stranger, "list\n") == refusal(:stranger)
+  expect logged() == ["granted essays list", "granted scorer list", "refused - list"]
+}
+
 test "a refusal doesn't tell whether a forbidden paper exists" {
   expect ask(:scorer, each("get essays/ann.txt\n", "get essays/nobody.txt\n"))
     == refusal(:not_allowed)

@@ -12,8 +12,9 @@ import ./wire
 
 // Launches marking helpers, and serves each only the exam files that it's allowed.
 type Command =
-  | run(Run)                           // launch the helpers, and serve them until they've all ended
-  | get(path: Text)                    // in a helper: print a paper
+  | run(Run)  // launch the helpers, and serve them until they've all ended
+  | list  // in a helper: print the paths of the papers that it may read
+  | get(path: Text)  // in a helper: print a paper
   | marks(name: Text, file: cli.File)  // in a helper: save a file of marks under that name
 
 data Run {
@@ -55,6 +56,7 @@ fn main() -> u8 {
   {
     match command {
       :run(options) => return run(options)
+      :list => client.list()
       :get(path) => client.get(path)
       :marks(name, file) => client.send_marks(name, file.path())
     }

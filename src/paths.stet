@@ -77,6 +77,11 @@ pub fn Pattern.matches(self, path: PaperPath) -> Bool {
   has_depth and @agrees_with(path)
 }
 
+// Whether a path that matches could be somewhere below this folder.
+pub fn Pattern.reaches_into(self, folder: PaperPath) -> Bool {
+  (@is_folder or folder.names.size < @names.size) and @agrees_with(folder)
+}
+
 // Compares the names that both the pattern and the path have.
 fn Pattern.agrees_with(self, path: PaperPath) -> Bool {
   for at in 0..min(@names.size, path.names.size) {

@@ -41,6 +41,8 @@ pub fn Channel.send_line(self, line: Str) {
   @send(concat([system.raw_name_bytes(line), "\n"]))
 }
 
+pub fn Channel.send_body(self, body: [u8]) { @send(concat(["{body.size}\n", body, "end\n"])) }
+
 // Sends the closing line only if the file didn't change, so a mix of two versions isn't accepted.
 pub fn Channel.send_file(self, file: io.File) {
   file.fail_if_changed(() => {

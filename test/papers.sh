@@ -26,6 +26,9 @@ helper quick
 END
 
 cat > checker <<'END'
+"$GATEKEEPER" list > listed
+(export LC_ALL=C && cd papers && ls -d essays/*) | cmp - listed
+
 for paper in essays/ann.txt essays/blank.txt essays/scan.tiff "$ODD_NAME"; do
   "$GATEKEEPER" get "$paper" > fetched
   cmp fetched "papers/$paper"
@@ -41,8 +44,8 @@ done
 END
 
 ODD_NAME=$odd_name "$PROGRAM" run --rules rules --papers papers --results results
-test "$(grep -c '"outcome":"granted","helper":"essay-checker"' results/access.log)" = 4
+test "$(grep -c '"outcome":"granted","helper":"essay-checker"' results/access.log)" = 5
 test "$(grep -c '"outcome":"granted","helper":"scorer"' results/access.log)" = 1
 test "$(grep -c '"outcome":"refused","helper":"essay-checker"' results/access.log)" = 7
-test "$(wc -l < results/access.log)" = 12
+test "$(wc -l < results/access.log)" = 13
 test ! -e results/socket

@@ -1,0 +1,34 @@
+import file_details
+import system { FakeDisk, FakeLog }
+
+const all_papers: [Str] = ["a/a/a", "a/a/b", "a/ab", "a/b/a", "ab/a", "b"]
+
+fn disk() -> FakeDisk {
+  var fake = FakeDisk.new()
+  for path in all_papers { fake.write_file("papers/{path}", "") }
+  fake
+}
+
+with Fs, Disk, FileInfo, FileControl = disk(), Log = FakeLog.new()
+
+fn listed(pattern: Str) -> List<Text> {
+  papers_matching(io.Folder.open_to_read("papers"), [Pattern.parse(pattern)]).map(path => path.text)
+}
+
+test "skipping folders never loses a paper that a pattern gives" {
+  text = each("a", "b", "*", "a*") + each("", "/a", "/*", "/*b") + each("", "/", "/a", "/*")
+  pattern = Pattern.parse(text)
+  expected =
+    all_papers.filter(name => PaperPath.parse(name) is some(path) and pattern.matches(path))
+  expect listed(text) == expected.map(name => copy name)
+}
+
+test "a link is listed, but not what's behind it" {
+  file_details.make_symlink("../a", "papers/ab/link")
+  expect listed("ab/") == ["ab/a", "ab/link"]
+}
+
+test "a name with a line break is reported, and can't add a line to the list" {
+  Fs.write_file("papers/ab/x\nb", "")
+  expect listed("ab/") == ["ab/a"] and Log.lines.size == 1
+}
