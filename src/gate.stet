@@ -26,6 +26,7 @@ table Refusal     | message: Str {
   missing         | "there's no such paper"
   not_a_file      | "that isn't a regular file"
   link            | "the path has a symbolic link in it"
+  denied          | "the file's permissions forbid it, or its path had a link in it just then"
   hard_link       | "the file has a second hard link"
   marks_name      | "marks need a file name with no / in it and no . at its start"
 }
@@ -125,6 +126,7 @@ fn Gate.open_paper(self, helper: Helper, requested: Str) -> io.File {
   paper = @papers.open(path.text) catch e {
     match e.reason {
       :link => fail Refusal.link
+      :denied => fail Refusal.denied  // A link that's gone again by a second look is reported so.
       :missing | :not_folder => fail Refusal.missing
       :is_folder | :not_file => fail Refusal.not_a_file
       else => fail e

@@ -135,6 +135,11 @@ test "no link is followed, wherever it leads" {
   expect ask(:essays, "get essays/hard\n") == refusal(:hard_link)
 }
 
+test "a paper that the system won't open is refused" {
+  Fs.denied = ["papers/key.txt"]
+  expect ask(:scorer, "get key.txt\n") == refusal(:denied)
+}
+
 test "nothing is granted when the log can't be written" {
   Fs.free_bytes = 0
   expect ask(:scorer, "get key.txt\n").starts_with("failed log: ")
