@@ -22,6 +22,7 @@ fn FakeKernel.connect(edit self, connection: net.ConnId, pid: Int) {
 
 FakeKernel is Kernel {
   fn status(self, pid: Int) -> Kernel.status {
+    if sim.should_fail("proc") { return :unknown }
     :found(Status { id: ProcessId { pid, started: 1 }, parent: if pid < 20 { 10 } else { 0 } })
   }
 
@@ -99,6 +100,19 @@ test "each helper gets its own papers and no others, and it's all logged" {
     "granted scorer get key.txt",
     "refused - get key.txt",
   ]
+}
+
+test "a caller that /proc won't show gets nothing" {
+  Kernel.status.answer_next(:unknown)
+  expect ask(:scorer, "get key.txt\n") == refusal(:stranger)
+}
+
+test "a caller that says nothing is refused after a minute" {
+  :ok(near, far) = Sockets.pair() else panic("the fake has sockets")
+  started = Clock.monotonic()
+  new_gate().answer(far)
+  expect 1m <= Clock.monotonic() - started < 61s
+  expect near.next()?.utf8_lossy() == "refused {Broken.too_slow.message}\n"
 }
 
 test "a list has just the caller's papers" {

@@ -17,6 +17,9 @@ pub type Helper {
 }
 
 pub fn Helper.may_read(self, path: PaperPath) -> Bool {
+  // Nothing is allowed unless one of this helper's own `read` lines gives it.
+  claim result == any pattern in @patterns { pattern.matches(path) }
+
   @patterns.any(pattern => pattern.matches(path))
 }
 

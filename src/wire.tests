@@ -1,11 +1,16 @@
 import fake_net
+import sockets
 import system { FakeDisk }
-import ./machine { channel_pair }
 
 with Fs, Disk, FileInfo, FileControl = FakeDisk.new(),
   fake_net.Network = fake_net.new_fake_network(fake_net.Faults { short_io_per_1000: 500 }),
   Net = fake_net.FakeNet {},
   Sockets = fake_net.FakeSockets {}
+
+fn channel_pair() -> (Channel, Channel) {
+  :ok(near, far) = Sockets.pair() else panic("the fake has sockets")
+  (Channel.new(near), Channel.new(far))
+}
 
 fn body_from(edit channel: Channel) -> List<u8> {
   var body = List<u8>()
