@@ -12,3 +12,18 @@
 4. Marks are saved whole or not at all. A helper that dies while sending leaves the earlier marks intact.
 5. A helper can't write over another helper's marks.
 6. Every grant and refusal is in the log, and nothing is handed over or saved before its grant is.
+
+## Other rules that a user would notice
+- The rules are read once, at the start. A mistake in them stops the run before any helper starts.
+- The papers and results folders can't be inside one another, and only one run at a time can use a results folder. A new results folder is private to the author.
+- The socket is in the results folder, so a relative `--results` of over about 90 bytes stops the run. An absolute one works, though a helper that connects by itself may then need a shorter path.
+- Helpers run in the author's working folder, with the author's variables and output, and with no input. When a helper ends, whatever it left running is killed.
+- At SIGINT, SIGTERM or SIGHUP, no more requests are taken, marks that are on their way may be dropped, and helpers have 3 seconds before they're killed.
+- A connection belongs to the process that made it, even if that hands it to another.
+- A caller in a user or network namespace of its own can't be confirmed, so it's a stranger.
+- A request's line has to come within a minute, and can have 64 KB. Papers and marks have no limit on size or time.
+- A paper that's forbidden gets the same refusal whether or not it exists.
+- A paper or a file of marks that changes while it's being sent isn't accepted.
+- `list` includes links and other odd files that the rules match, so that asking for one shows the mistake. A name with a line break can't be served, and `list` reports it on the gatekeeper's standard error.
+- A name for marks can't have a slash, or begin with a dot.
+- If the log can't be written, nothing is granted, and the entry goes to standard error.
