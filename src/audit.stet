@@ -1,7 +1,9 @@
 // The log of every grant and refusal, which has a line of JSON for each.
 import io
 import json { Json }
+import semaphore
 import system
+import tasks
 import ./callers { Caller }
 
 // A request is granted or refused, or fails. One that was granted may still fail afterward, and
@@ -21,10 +23,24 @@ pub data Entry is Json {
 // Who asked for what.
 pub data Visit { caller: Caller, request: Text }
 
-// The entry is on the disk when this returns, even during a shutdown.
-pub fn record(log: Path, visit: Visit, outcome: Outcome, reason: Str? = none) {
-  claim if succeeds { io.append_lines returned _ }
+// Tasks line up here to write. Thousands that polled for the file's lock would starve its holder.
+pub shared port Turn = semaphore.Semaphore
 
+pub fn one_at_a_time() -> semaphore.Semaphore { semaphore.Semaphore.new(1) }
+
+// The lines that are waiting for a turn. Whoever has the next one writes them all, so a crowd of
+// refusals costs a few syncs, and fits in the time that a shutdown has.
+shared port Backlog = Lines { add, take_all }
+
+default Backlog = Lines {}
+
+type Lines { waiting: List<Text> = [] }
+
+fn Lines.add(edit self, line: Str) { @waiting.push(line) }
+
+fn Lines.take_all(edit self) -> List<Text> { replace(edit @waiting, []) }
+
+fn line_for(visit: Visit, outcome: Outcome, reason: Str?) -> Text {
   entry = Entry {
     time: Clock.now(),
     outcome,
@@ -34,7 +50,33 @@ pub fn record(log: Path, visit: Visit, outcome: Outcome, reason: Str? = none) {
     reason,
   }
 
-  as_cleanup(() => io.append_lines(log, "{json.encode(entry)}\n"))
+  "{json.encode(entry)}\n"
+}
+
+// The grant is on the disk when this returns. It fails at a shutdown, and then there's no grant.
+pub fn record_grant(log: Path, visit: Visit) {
+  claim if succeeds { io.append_lines returned _ }
+
+  semaphore.with_permit(Turn, () => io.append_lines(log, line_for(visit, :granted, none)))
+}
+
+// Records what has already happened, so a shutdown waits for it. When this returns, the entry is on
+// the disk, or else on standard error.
+pub fn record(log: Path, visit: Visit, outcome: Outcome, reason: Str? = none) {
+  Backlog.add(line_for(visit, outcome, reason))
+  tasks.uncanceled(forever, () => semaphore.with_permit(Turn, () => write_backlog(log))) catch _ {
+    panic("a wait that can't be canceled ends with a turn")
+  }
+}
+
+fn write_backlog(log: Path) {
+  lines = Backlog.take_all()
+  if lines.is_empty() { return }  // An earlier turn wrote this task's line.
+  io.append_lines(log, lines.join("")) catch e {
+    for line in lines {
+      Log.line("gatekeeper: {e}, so this wasn't logged: {system.unquoted_line(line.trim())}")
+    }
+  }
 }
 
 // Records what went wrong, and prints it too, since it's probably a mistake for the author to mend.
@@ -42,5 +84,5 @@ pub fn report(log: Path, visit: Visit, outcome: Outcome, reason: Str) {
   who: Text = visit.caller.helper?.name else "a stranger"
   message = "{who}: {json.quote(visit.request)} {outcome.name}: {reason}"
   Log.line("gatekeeper: {system.unquoted_line(message)}")
-  record(log, visit, outcome, reason) catch e { Log.line("gatekeeper: that wasn't logged: {e}") }
+  record(log, visit, outcome, reason)
 }

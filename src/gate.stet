@@ -50,10 +50,10 @@ pub fn Gate.answer(self, take connection: net.Conn) {
   }
 
   // Nothing is handed over or saved until its grant is in the log, and no request goes unrecorded.
-  claim before Channel.send_file(_, _) { audit.record(outcome: :granted) returned _ }
-  claim before Channel.send_body(_, _) { audit.record(outcome: :granted) returned _ }
-  claim before io.Folder.save_with { audit.record(outcome: :granted) returned _ }
-  claim audit.record called
+  claim before Channel.send_file(_, _) { audit.record_grant returned _ }
+  claim before Channel.send_body(_, _) { audit.record_grant returned _ }
+  claim before io.Folder.save_with { audit.record_grant returned _ }
+  claim audit.record_grant returned _ or audit.record called
 
   // There's no other way to a file.
   claim never uses files except [
@@ -63,6 +63,7 @@ pub fn Gate.answer(self, take connection: net.Conn) {
     listing.papers_matching,
     io.Folder.make_folders,
     io.Folder.save_with,
+    audit.record_grant,
     audit.record,
     Roster.identify,
   ]
@@ -79,6 +80,7 @@ pub fn Gate.answer(self, take connection: net.Conn) {
       Refusal(refusal) => @turn_down(channel, visit, :refused, refusal.message)
       Broken(broken) => @turn_down(channel, visit, :failed, broken.message)
       io.Error(failure) => @turn_down(channel, visit, :failed, failure.unquoted())
+      tasks.CancelReason(_) => @turn_down(channel, visit, :failed, Broken.stopped.message)
     }
   }
 }
@@ -115,7 +117,7 @@ fn Gate.serve(self, edit channel: Channel, visit: Visit) {
 }
 
 fn Gate.grant(self, channel: Channel, visit: Visit) {
-  audit.record(@log, visit, :granted)
+  audit.record_grant(@log, visit)
   channel.send_line("ok")
 }
 
@@ -145,6 +147,6 @@ fn Gate.save_marks(self, edit channel: Channel, helper: Helper, name: Str) {
 
 // The marks are saved by now, so nothing that goes wrong here is reported as a failed request.
 fn Gate.confirm_saved(self, channel: Channel, visit: Visit) {
-  audit.record(@log, visit, :saved) catch e { Log.line("gatekeeper: a save wasn't logged: {e}") }
+  audit.record(@log, visit, :saved)
   channel.send_line("ok") catch _ {}
 }

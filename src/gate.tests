@@ -45,6 +45,7 @@ fn disk() -> FakeDisk {
 
 with Fs, Disk, FileInfo, FileControl = disk(),
   Kernel = FakeKernel {},
+  audit.Turn = audit.one_at_a_time(),
   Log = FakeLog.new(),
   fake_net.Network = fake_net.new_fake_network(fake_net.no_faults),
   Net = fake_net.FakeNet {},

@@ -7,6 +7,7 @@ import sockets
 import system
 import tasks
 import unix
+import ./audit
 import ./gate { Gate }
 import ./kernel { Kernel }
 import ./launch
@@ -42,11 +43,18 @@ pub fn run(rules_file: Path, papers_folder: Path, results: Path) -> Bool {
       _ = tasks.sleep(last_call)
       all_succeeded
     },
-    () => tasks.workers(() => listener.next_client(), connection => gate.answer(connection)),
+    () => serve(gate, listener),
   )
 
   as_cleanup(() => io.remove(socket))
   has_succeeded
+}
+
+// Answers callers until it's canceled.
+fn serve(gate: Gate, listener: net.Conn) {
+  with audit.Turn = audit.one_at_a_time() {
+    tasks.workers(() => listener.next_client(), connection => gate.answer(connection))
+  }
 }
 
 fn load_rules(file: Path) -> Rules {

@@ -1,0 +1,65 @@
+import fake_net
+import sockets
+import system { FakeDisk, FakeLog }
+import ./callers { Roster }
+
+with Fs, Disk, FileInfo, FileControl = FakeDisk.new(),
+  Turn = one_at_a_time(),
+  Log = FakeLog.new(),
+  fake_net.Network = fake_net.new_fake_network(fake_net.no_faults),
+  Net = fake_net.FakeNet {},
+  Sockets = fake_net.FakeSockets {}
+
+fn stranger() -> Caller {
+  :ok(connection, _) = Sockets.pair() else panic("the fake has sockets")
+  Roster { gatekeeper_pid: 10 }.identify(connection)
+}
+
+fn logged_requests() -> List<Text> {
+  io.read_text("log").lines().map(line => json.decode<Entry>(line).request)
+}
+
+fn hold_log_for(time: Duration) {
+  _lock = io.lock("log")
+  _ = tasks.sleep(time)
+}
+
+// Runs `work`, and cancels it a second later. The log is busy for much longer than that.
+fn stop_while_log_is_busy(work: concurrent fn()) {
+  _ = tasks.all(
+    () => hold_log_for(1m),
+    () => {
+      _ = tasks.sleep(1s)
+      tasks.cancel_when(() => { _ = tasks.sleep(1s) }, work)
+    },
+  )
+}
+
+test "a shutdown waits for a crowd of refusals, which are each logged once and in two writes" {
+  caller = stranger()
+  requests = List.filled_by(100, n => "get {n}")
+  stop_while_log_is_busy(() => {
+    _ = tasks.map(requests, request => record("log", Visit { caller, request }, :refused, "no"))
+  })
+
+  expect logged_requests().sorted() == requests.sorted()
+  expect Disk.sync.calls.size <= 2
+}
+
+test "a shutdown drops the grants that are still waiting for the log" {
+  visit = Visit { caller: stranger(), request: "list" }
+  stop_while_log_is_busy(() => tasks.each_index(3, _ => {
+    expect record_grant("log", visit) fails _
+  }))
+
+  expect logged_requests().is_empty()
+}
+
+test "entries that can't be written go to standard error" {
+  caller = stranger()
+  Fs.free_bytes = 0
+  _ = tasks.map(["a", "b", "c"], request => record("log", Visit { caller, request }, :saved))
+  for request in ["a", "b", "c"] {
+    expect Log.lines.count(line => line.contains(`"request":"` + request + `"`)) == 1
+  }
+}
