@@ -18,7 +18,8 @@
 - The papers and results folders can't be inside one another, and only one run at a time can use a results folder. A new results folder is private to the author.
 - The socket is in the results folder, so a relative `--results` of over about 90 bytes stops the run. An absolute one works, though a helper that connects by itself may then need a shorter path.
 - Helpers run in the author's working folder, with the author's variables and output, and with no input. When a helper ends, whatever it left running is killed.
-- At SIGINT, SIGTERM or SIGHUP, no more requests are taken, marks that are on their way may be dropped, and helpers have 3 seconds before they're killed.
+- At SIGINT, SIGTERM or SIGHUP, nothing more is granted, marks that are on their way may be dropped, and helpers have 3 seconds before they're killed. The gatekeeper has a minute to finish its log, unless there's a second Ctrl-C.
+- After the last helper ends, the requests that are under way have 200 ms to finish. However a run ends, each caller that's still waiting is refused and logged.
 - A connection belongs to the process that made it, even if that hands it to another.
 - A caller in a user or network namespace of its own can't be confirmed, so it's a stranger.
 - A request's line has to come within a minute, and can have 64 KB. Papers and marks have no limit on size or time.

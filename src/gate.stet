@@ -70,8 +70,7 @@ pub fn Gate.answer(self, take connection: net.Conn) {
 
   var channel = Channel.new(connection)
   request = tasks.limit_waits(time_to_ask, () => channel.receive_line()) catch e {
-    visit = Visit { caller: @roster.identify(channel.connection), request: "" }
-    return @turn_down(channel, visit, :refused, e.message)
+    return @refuse_unread(edit channel, e)
   }
 
   visit = Visit { caller: @roster.identify(channel.connection), request }
@@ -83,6 +82,21 @@ pub fn Gate.answer(self, take connection: net.Conn) {
       tasks.CancelReason(_) => @turn_down(channel, visit, :failed, Broken.stopped.message)
     }
   }
+}
+
+// Refuses a caller that was still waiting to be accepted when the run ended.
+pub fn Gate.turn_away(self, take connection: net.Conn) {
+  claim audit.record called
+
+  var channel = Channel.new(connection)
+  @refuse_unread(edit channel, :stopped)
+}
+
+// The request may have come just as the gatekeeper stopped, and then the log says what it was.
+fn Gate.refuse_unread(self, edit channel: Channel, broken: Broken) {
+  request = channel.line_so_far() else ""
+  visit = Visit { caller: @roster.identify(channel.connection), request }
+  @turn_down(channel, visit, :refused, broken.message)
 }
 
 fn Gate.turn_down(self, channel: Channel, visit: Visit, outcome: Outcome, reason: Str) {

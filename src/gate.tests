@@ -238,3 +238,36 @@ test "helpers that call at once on a failing disk get their own answers, and no 
   if replies.has("ok\nok\n") { expect marks != "old" }
   expect replies[2] != "ok\nok\n" and not replies[3].contains("the key")
 }
+
+// Returns the caller's end and the gatekeeper's, of a connection that these bytes were sent on.
+fn connect(who: Who, bytes: [u8]) -> (net.Conn, net.Conn) {
+  :ok(near, far) = Sockets.pair() else panic("the fake has sockets")
+  Kernel.connect(far.id(), who.pid)
+  near.add(bytes)
+  (near, far)
+}
+
+test "a caller that's turned away gets nothing, and the log says what it had asked" {
+  (sent, request) = each(("get key.txt\n", "get key.txt"), ("get key", ""), ("", ""))
+  (near, far) = connect(:scorer, sent)
+  new_gate().turn_away(far)
+  expect near.next()?.utf8_lossy() == "refused {Broken.stopped.message}\n"
+  expect logged() == ["refused scorer {request}"]
+}
+
+test "whenever the gatekeeper stops, the log says what became of the marks" {
+  gate = new_gate()
+  delay = 1ms * each(0..=60)
+  tasks.limit_waits(delay, () => {
+    (_near, far) = as_cleanup(() => connect(:scorer, new_marks))
+    gate.answer(far)
+  })
+
+  outcomes = logged().map(entry => copy entry.trim_suffix(" scorer marks ann"))
+  if delay == 60ms { expect outcomes == ["granted", "saved"] }  // So no moment was left out.
+  if io.read_text("marks/scorer/ann") == "old" {
+    expect outcomes is ["refused"] | ["failed"] | ["granted", "failed"]
+  } else {
+    expect outcomes == ["granted", "saved"]
+  }
+}

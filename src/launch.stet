@@ -7,7 +7,7 @@ import ./callers { Launched, Roster }
 import ./rules { Helper, HelperName }
 
 // How long a helper has to clean up, between SIGTERM and SIGKILL.
-pub const grace = 3s
+const grace = 3s
 
 // Dropping it kills the helper, along with all that it started.
 pub type Running { name: HelperName, child: exec.Child }

@@ -6,7 +6,6 @@ import settings
 import sockets
 import system
 import ./client
-import ./launch
 import ./session
 import ./wire
 
@@ -29,9 +28,11 @@ Run is cli.Cli {
   rules as "--rules FILE", papers as "--papers FOLDER", results as "--results FOLDER"
 }
 
+// A signal cancels the work, which then has this long to stop the helpers and finish the log.
+const time_to_stop = 1m
+
 fn run(options: Run) -> u8 {
-  // A signal cancels the work, which then needs long enough to stop the helpers.
-  (exit_code, received) = sockets.until_signal([:int, :term, :hup], launch.grace * 2, () => {
+  (exit_code, received) = sockets.until_signal([:int, :term, :hup], time_to_stop, () => {
     has_succeeded = session.run(
       options.rules.path(),
       options.papers.path(),

@@ -13,8 +13,11 @@ import ./kernel { Kernel }
 import ./launch
 import ./rules { Rules }
 
-// After the last helper ends, this is the time to take and log the requests that it left behind.
+// After the last helper ends, this is the time to finish the requests that it left behind.
 const last_call = 200ms
+
+// A connection that's waiting is accepted at once, so after this long there are none.
+const time_to_accept = 100ms
 
 // Returns whether every helper succeeded.
 pub fn run(rules_file: Path, papers_folder: Path, results: Path) -> Bool {
@@ -37,23 +40,37 @@ pub fn run(rules_file: Path, papers_folder: Path, results: Path) -> Bool {
   // Nothing is accepted until the roster is complete, so an early caller just waits.
   (roster, running) = launch.start_all(exam.helpers, helper_settings(socket))
   gate = Gate { roster, papers, marks, log: "{results}/access.log" }
-  has_succeeded = tasks.cancel_when(
+  tasks.cancel_when(
     () => {
       all_succeeded = launch.wait_for_all(running)
       _ = tasks.sleep(last_call)
       all_succeeded
     },
-    () => serve(gate, listener),
+    () => serve(gate, listener, socket),
   )
-
-  as_cleanup(() => io.remove(socket))
-  has_succeeded
 }
 
-// Answers callers until it's canceled.
-fn serve(gate: Gate, listener: net.Conn) {
+// Answers callers until it's canceled, and then refuses those that were still waiting.
+fn serve(gate: Gate, listener: net.Conn, socket: Path) {
   with audit.Turn = audit.one_at_a_time() {
     tasks.workers(() => listener.next_client(), connection => gate.answer(connection))
+    tasks.uncanceled(forever, () => {
+      // Nobody can join the queue after this.
+      io.remove(socket) catch e { Log.line("gatekeeper: can't remove the socket: {e}") }
+
+      // A busy pool's accept could time out with callers left, so the last one is made alone.
+      while next_waiting(listener) is :ok(first) {
+        gate.turn_away(first)
+        tasks.workers(() => next_waiting(listener), connection => gate.turn_away(connection))
+      }
+    })
+  }
+}
+
+fn next_waiting(listener: net.Conn) -> tasks.Next<net.Conn> {
+  match tasks.limit_waits(time_to_accept, () => Net.accept(listener)) {
+    :ok(connection) => :ok(connection)
+    else => :done
   }
 }
 

@@ -76,6 +76,14 @@ pub fn Channel.receive_line(edit self) -> Text {
   }
 }
 
+// Returns the next line if all of it has come. This doesn't wait, so it works in a canceled task.
+pub fn Channel.line_so_far(edit self) -> Text? {
+  _ = @input.push_with(bytes => Net.read_some(@connection, edit bytes, max_line_bytes))
+  (line, rest) = @input.buffered().cut('\n')
+  if rest is none or line.size > max_line_bytes { return none }
+  system.decode_file_name(line)
+}
+
 // Passes a body to `add` in pieces, and returns its size. It fails unless all of it came, so the
 // pieces mustn't be trusted until it returns.
 pub fn Channel.receive_body<E>(edit self, add: fn([u8]) fails E) -> Size {

@@ -52,7 +52,7 @@ def log_entries():
         return [json.loads(line) for line in log]
 
 
-def start_gatekeeper(helpers):
+def start_gatekeeper(helpers, **options):
     """`helpers` maps each function that plays a helper to the pattern that it may read."""
     python = shlex.join([sys.executable, "-B", sys.argv[0]])
     write("rules", "".join(
@@ -60,7 +60,7 @@ def start_gatekeeper(helpers):
         for helper, pattern in helpers.items()
     ))
     arguments = "run --rules rules --papers papers --results results".split()
-    return subprocess.Popen([os.environ["PROGRAM"], *arguments])
+    return subprocess.Popen([os.environ["PROGRAM"], *arguments], **options)
 
 
 def play_part(functions):
