@@ -22,6 +22,7 @@
 - After the last helper ends, the requests that are under way have 200 ms to finish. However a run ends, each caller that's still waiting is refused and logged.
 - A connection belongs to the process that made it, even if that hands it to another.
 - A caller in a user or network namespace of its own can't be confirmed, so it's a stranger.
+- Up to 8,192 requests are answered at once, or about a quarter of the hard limit on open files if that's less. The rest wait their turn.
 - A request's line has to come within a minute, and can have 64 KB. Papers and marks have no limit on size or time.
 - A paper that's forbidden gets the same refusal whether or not it exists.
 - A paper or a file of marks that changes while it's being sent isn't accepted.

@@ -19,6 +19,14 @@ const last_call = 200ms
 // A connection that's waiting is accepted at once, so after this long there are none.
 const time_to_accept = 100ms
 
+// A helper or a request keeps up to three files open, and may briefly need a fourth. The gatekeeper
+// has some of its own, such as the log.
+const files_each = 4
+const own_files = 32
+
+// Even where files are plentiful, each request takes memory.
+const max_requests = 8192
+
 // Returns whether every helper succeeded.
 pub fn run(rules_file: Path, papers_folder: Path, results: Path) -> Bool {
   exam = load_rules(rules_file)
@@ -52,8 +60,13 @@ pub fn run(rules_file: Path, papers_folder: Path, results: Path) -> Bool {
 
 // Answers callers until it's canceled, and then refuses those that were still waiting.
 fn serve(gate: Gate, listener: net.Conn, socket: Path) {
+  room = room_for_requests(gate.roster.launched.size)
   with audit.Turn = audit.one_at_a_time() {
-    tasks.workers(() => listener.next_client(), connection => gate.answer(connection))
+    tasks.workers(
+      max_tasks: room,
+      () => listener.next_client(),
+      connection => gate.answer(connection),
+    )
     tasks.uncanceled(forever, () => {
       // Nobody can join the queue after this.
       io.remove(socket) catch e { Log.line("gatekeeper: can't remove the socket: {e}") }
@@ -61,10 +74,16 @@ fn serve(gate: Gate, listener: net.Conn, socket: Path) {
       // A busy pool's accept could time out with callers left, so the last one is made alone.
       while next_waiting(listener) is :ok(first) {
         gate.turn_away(first)
-        tasks.workers(() => next_waiting(listener), connection => gate.turn_away(connection))
+        tasks.workers(max_tasks: room, () => next_waiting(listener), next => gate.turn_away(next))
       }
     })
   }
+}
+
+// How many can be answered at once. Any more could leave no file free for the log or for /proc.
+fn room_for_requests(helpers: Size) -> Int {
+  :ok(max_files, _) = Process.resource_limit(:files) else panic("Linux has a limit on open files")
+  ((max_files - own_files) / files_each - helpers).clamp(1, max_requests)
 }
 
 fn next_waiting(listener: net.Conn) -> tasks.Next<net.Conn> {

@@ -36,11 +36,6 @@ def patient():
     wait_for_file("results/done")
 
 
-def allow_few_files():
-    """The gatekeeper can then take only some callers at once, and the rest wait to be accepted."""
-    resource.setrlimit(resource.RLIMIT_NOFILE, (256, 256))
-
-
 def check_log():
     entries = log_entries()
     assert sorted(entry["request"] for entry in entries) == sorted(REQUESTS), len(entries)
@@ -68,7 +63,8 @@ def main():
     assert start_gatekeeper({hasty: "key.txt"}, stderr=subprocess.DEVNULL).wait() == 0
     check_log()
 
-    for prepare in [None, allow_few_files]:
+    # With few files, the gatekeeper takes only some callers, and the rest wait to be accepted.
+    for prepare in [None, limit_files(256)]:
         for is_signaled in [False, True]:
             end_with_a_crowd(prepare, is_signaled)
             check_log()

@@ -1,6 +1,7 @@
 """What the Python scripts share. Each script also plays its own helpers."""
 import json
 import os
+import resource
 import shlex
 import socket
 import subprocess
@@ -61,6 +62,11 @@ def start_gatekeeper(helpers, **options):
     ))
     arguments = "run --rules rules --papers papers --results results".split()
     return subprocess.Popen([os.environ["PROGRAM"], *arguments], **options)
+
+
+def limit_files(count):
+    """Returns a `preexec_fn` that lets the gatekeeper, and each helper, open only so many."""
+    return lambda: resource.setrlimit(resource.RLIMIT_NOFILE, (count, count))
 
 
 def play_part(functions):
