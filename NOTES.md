@@ -28,4 +28,4 @@
 - A paper or a file of marks that changes while it's being sent isn't accepted.
 - `list` includes links and other odd files that the rules match, so that asking for one shows the mistake. A name with a line break can't be served, and `list` reports it on the gatekeeper's standard error.
 - A name for marks can't have a slash, or begin with a dot.
-- If the log can't be written, nothing is granted, and the entry goes to standard error.
+- If the log can't be written, nothing is granted, the entry goes to standard error, and the run fails.

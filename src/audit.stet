@@ -30,15 +30,22 @@ pub fn one_at_a_time() -> semaphore.Semaphore { semaphore.Semaphore.new(1) }
 
 // The lines that are waiting for a turn. Whoever has the next one writes them all, so a crowd of
 // refusals costs a few syncs, and fits in the time that a shutdown has.
-shared port Backlog = Lines { add, take_all }
+shared port Backlog = Lines { add, take_all, lose, lost_count }
 
 default Backlog = Lines {}
 
-type Lines { waiting: List<Text> = [] }
+type Lines { waiting: List<Text> = [], lost: Int = 0 }
 
 fn Lines.add(edit self, line: Str) { @waiting.push(line) }
 
 fn Lines.take_all(edit self) -> List<Text> { replace(edit @waiting, []) }
+
+fn Lines.lose(edit self, count: Size) { @lost += count }
+
+fn Lines.lost_count(self) -> Int { @lost }
+
+// How many entries went to standard error, since the log couldn't be written.
+pub fn lost_entries() -> Int { Backlog.lost_count() }
 
 fn line_for(visit: Visit, outcome: Outcome, reason: Str?) -> Text {
   entry = Entry {
@@ -73,9 +80,9 @@ fn write_backlog(log: Path) {
   lines = Backlog.take_all()
   if lines.is_empty() { return }  // An earlier turn wrote this task's line.
   io.append_lines(log, lines.join("")) catch e {
-    for line in lines {
-      Log.line("gatekeeper: {e}, so this wasn't logged: {system.unquoted_line(line.trim())}")
-    }
+    Backlog.lose(lines.size)
+    Log.line("gatekeeper: what follows wasn't logged: {e}")
+    for line in lines { io.print_error(line.trim()) }
   }
 }
 

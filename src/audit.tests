@@ -55,11 +55,11 @@ test "a shutdown drops the grants that are still waiting for the log" {
   expect logged_requests().is_empty()
 }
 
-test "entries that can't be written go to standard error" {
+test "entries that can't be written go to standard error, and are counted" {
   caller = stranger()
   Fs.free_bytes = 0
   _ = tasks.map(["a", "b", "c"], request => record("log", Visit { caller, request }, :saved))
-  for request in ["a", "b", "c"] {
-    expect Log.lines.count(line => line.contains(`"request":"` + request + `"`)) == 1
-  }
+  printed = Stderr.write.calls.map(call => json.decode<Entry>(call.args.bytes.utf8_lossy()).request)
+  expect printed.sorted() == ["a", "b", "c"]
+  expect lost_entries() == 3
 }

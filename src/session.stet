@@ -27,7 +27,7 @@ const own_files = 32
 // Even where files are plentiful, each request takes memory.
 const max_requests = 8192
 
-// Returns whether every helper succeeded.
+// Returns whether every helper succeeded, and every entry was logged.
 pub fn run(rules_file: Path, papers_folder: Path, results: Path) -> Bool {
   exam = load_rules(rules_file)
   check_kernel()
@@ -48,7 +48,7 @@ pub fn run(rules_file: Path, papers_folder: Path, results: Path) -> Bool {
   // Nothing is accepted until the roster is complete, so an early caller just waits.
   (roster, running) = launch.start_all(exam.helpers, helper_settings(socket))
   gate = Gate { roster, papers, marks, log: "{results}/access.log" }
-  tasks.cancel_when(
+  has_succeeded = tasks.cancel_when(
     () => {
       all_succeeded = launch.wait_for_all(running)
       _ = tasks.sleep(last_call)
@@ -56,6 +56,13 @@ pub fn run(rules_file: Path, papers_folder: Path, results: Path) -> Bool {
     },
     () => serve(gate, listener, socket),
   )
+
+  lost = audit.lost_entries()
+  if lost > 0 {
+    Log.line("gatekeeper: the log is missing {lost} of its entries")
+  }
+
+  has_succeeded and lost == 0
 }
 
 // Answers callers until it's canceled, and then refuses those that were still waiting.
