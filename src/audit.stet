@@ -36,9 +36,17 @@ default Backlog = Lines {}
 
 type Lines { waiting: List<Text> = [], lost: Int = 0 }
 
-fn Lines.add(edit self, line: Str) { @waiting.push(line) }
+fn Lines.add(edit self, line: Str) {
+  claim @waiting == old @waiting + [line]
 
-fn Lines.take_all(edit self) -> List<Text> { replace(edit @waiting, []) }
+  @waiting.push(line)
+}
+
+fn Lines.take_all(edit self) -> List<Text> {
+  claim result == old @waiting and @waiting.is_empty()
+
+  replace(edit @waiting, [])
+}
 
 fn Lines.lose(edit self, count: Size) { @lost += count }
 
@@ -46,6 +54,18 @@ fn Lines.lost_count(self) -> Int { @lost }
 
 // How many entries went to standard error, since the log couldn't be written.
 pub fn lost_entries() -> Int { Backlog.lost_count() }
+
+// Whether `line` is one entry, which says that this caller's request had this outcome and reason.
+spec fn says(line: [u8], visit: Visit, outcome: Outcome, reason: Str?) -> Bool {
+  any json.encode<Entry>(entry) returned encoded {
+    line == encoded.bytes + ['\n']
+      and entry.helper == visit.caller.helper?.name
+      and entry.pid == visit.caller.pid
+      and entry.request == visit.request
+      and entry.outcome == outcome
+      and entry.reason == reason
+  }
+}
 
 fn line_for(visit: Visit, outcome: Outcome, reason: Str?) -> Text {
   entry = Entry {
@@ -63,6 +83,9 @@ fn line_for(visit: Visit, outcome: Outcome, reason: Str?) -> Text {
 // The grant is on the disk when this returns. It fails at a shutdown, and then there's no grant.
 pub fn record_grant(log: Path, visit: Visit) {
   claim if succeeds { io.append_lines returned _ }
+  claim before io.append_lines(file, line) {
+    identical(file, log) and says(line, visit, :granted, none)
+  }
 
   semaphore.with_permit(Turn, () => io.append_lines(log, line_for(visit, :granted, none)))
 }
@@ -70,6 +93,10 @@ pub fn record_grant(log: Path, visit: Visit) {
 // Records what has already happened, so a shutdown waits for it. When this returns, the entry is on
 // the disk, or else on standard error.
 pub fn record(log: Path, visit: Visit, outcome: Outcome, reason: Str? = none) {
+  claim Backlog.add.calls.size == 1
+  claim before Backlog.add(line) { says(line, visit, outcome, reason) }
+  claim after Backlog.add(_) returned _ { write_backlog(log) called }
+
   Backlog.add(line_for(visit, outcome, reason))
   tasks.uncanceled(forever, () => semaphore.with_permit(Turn, () => write_backlog(log))) catch _ {
     panic("a wait that can't be canceled ends with a turn")
@@ -77,6 +104,16 @@ pub fn record(log: Path, visit: Visit, outcome: Outcome, reason: Str? = none) {
 }
 
 fn write_backlog(log: Path) {
+  // Each line that's taken is written to the log, or else counted as lost.
+  claim Backlog.take_all.calls.size == 1
+  claim after Backlog.take_all() returned taken {
+    taken.is_empty()
+      or Backlog.lose(taken.size) called
+      or any io.append_lines(file, written) returned _ {
+        identical(file, log) and written == taken.join("").bytes
+      }
+  }
+
   lines = Backlog.take_all()
   if lines.is_empty() { return }  // An earlier turn wrote this task's line.
   io.append_lines(log, lines.join("")) catch e {
@@ -88,6 +125,8 @@ fn write_backlog(log: Path) {
 
 // Records what went wrong, and prints it too, since it's probably a mistake for the author to mend.
 pub fn report(log: Path, visit: Visit, outcome: Outcome, reason: Str) {
+  claim record(log, visit, outcome, reason) called
+
   who: Text = visit.caller.helper?.name else "a stranger"
   message = "{who}: {json.quote(visit.request)} {outcome.name}: {reason}"
   Log.line("gatekeeper: {system.unquoted_line(message)}")

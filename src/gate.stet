@@ -31,6 +31,16 @@ table Refusal     | message: Str {
   marks_name      | "marks need a file name with no / in it and no . at its start"
 }
 
+// Whether `visit` has the caller that was traced, and the request that was read.
+spec fn is_this_visit(visit: Visit) -> Bool {
+  any Roster.identify(_, _) returned caller { caller == visit.caller }
+    and (read_request returned visit.request or read_request failed)
+}
+
+spec fn is_logged_as(outcome: Outcome, reason: Str) -> Bool {
+  audit.record(outcome: outcome, reason: reason) called
+}
+
 pub fn Gate.answer(self, take connection: net.Conn) {
   // A paper is opened only if the rules give it to the helper that the caller was traced to.
   claim before io.Folder.open(_, opened) {
@@ -55,6 +65,34 @@ pub fn Gate.answer(self, take connection: net.Conn) {
   claim before io.Folder.save_with { audit.record_grant returned _ }
   claim audit.record_grant returned _ or audit.record called
 
+  // Each entry is for this caller and this request, and goes to this gate's log.
+  claim Roster.identify.calls.size == 1
+  claim before audit.record_grant(log, visit) { identical(log, @log) and is_this_visit(visit) }
+  claim before audit.record(log, visit) { identical(log, @log) and is_this_visit(visit) }
+
+  // A request that doesn't succeed is logged as refused or as failed, whichever it was, and why.
+  claim after read_request(_) failed broken { is_logged_as(:refused, broken.message) }
+  claim after Gate.serve(_, _, _) failed e {
+    match e {
+      Refusal(refusal) => is_logged_as(:refused, refusal.message)
+      else => audit.record(outcome: :failed) called
+    }
+  }
+
+  // Nothing else is logged but a save that has happened, and a grant is never followed by a
+  // refusal.
+  claim audit.record.calls.size <= 1 and audit.record_grant.calls.size <= 1
+  claim before audit.record(outcome: outcome) {
+    match outcome {
+      :granted => false
+      :refused => audit.record_grant never called
+      :failed => Gate.serve failed
+      :saved => io.Folder.save_with returned _
+    }
+  }
+
+  claim after io.Folder.save_with returned _ { audit.record(outcome: :saved) called }
+
   // There's no other way to a file.
   claim never uses files except [
     io.Folder.open,
@@ -69,10 +107,7 @@ pub fn Gate.answer(self, take connection: net.Conn) {
   ]
 
   var channel = Channel.new(connection)
-  request = tasks.limit_waits(time_to_ask, () => channel.receive_line()) catch e {
-    return @refuse_unread(edit channel, e)
-  }
-
+  request = read_request(edit channel) catch e { return @refuse_unread(edit channel, e) }
   visit = Visit { caller: @roster.identify(channel.connection), request }
   @serve(edit channel, visit) catch e {
     match e {
@@ -84,9 +119,16 @@ pub fn Gate.answer(self, take connection: net.Conn) {
   }
 }
 
+fn read_request(edit channel: Channel) -> Text {
+  claim if succeeds { Channel.receive_line returned result }
+
+  tasks.limit_waits(time_to_ask, () => channel.receive_line())
+}
+
 // Refuses a caller that was still waiting to be accepted when the run ended.
 pub fn Gate.turn_away(self, take connection: net.Conn) {
-  claim audit.record called
+  claim is_logged_as(:refused, Broken.stopped.message)
+  claim never uses files except [audit.record, Roster.identify]
 
   var channel = Channel.new(connection)
   @refuse_unread(edit channel, :stopped)

@@ -103,6 +103,20 @@ test "each helper gets its own papers and no others, and it's all logged" {
   ]
 }
 
+test "an entry says when, who asked for what, what came of it and why" {
+  _ = ask(:essays, "get key.txt\n")
+  _ = ask(:stranger, "list\n")
+  _ = ask(:scorer, "marks ann\n")
+  entries = io.read_text("log").lines()
+  expect entries.all(entry => entry.starts_with(`{"time":"2027-03-01T09:00:`))
+  expect entries.map(entry => entry.cut(',').1 else "") == [
+    `"outcome":"refused","helper":"essays","pid":11,"request":"get key.txt","reason":"the rules don't give this helper that paper"}`,
+    `"outcome":"refused","pid":20,"request":"list","reason":"the caller wasn't traced to a helper"}`,
+    `"outcome":"granted","helper":"scorer","pid":12,"request":"marks ann"}`,
+    `"outcome":"failed","helper":"scorer","pid":12,"request":"marks ann","reason":"the other end hung up"}`,
+  ]
+}
+
 test "a caller that /proc won't show gets nothing" {
   Kernel.status.answer_next(:unknown)
   expect ask(:scorer, "get key.txt\n") == refusal(:stranger)
