@@ -41,6 +41,21 @@ spec fn is_logged_as(outcome: Outcome, reason: Str) -> Bool {
   audit.record(outcome: outcome, reason: reason) called
 }
 
+// Whether `path` is the file `name` in `folder` itself, and not a way to somewhere else.
+spec fn is_file_of(path: [u8], folder: [u8], name: [u8]) -> Bool {
+  path == folder + ['/'] + name and is_one_step_down(folder) and is_one_step_down(name)
+}
+
+spec fn is_one_step_down(name: [u8]) -> Bool {
+  name.size > 0 and name[0] != '.' and not name.has('/')
+}
+
+// No file is one of two helpers' marks.
+pub proof fn marks_are_apart(path: [u8], mine: [u8], name: [u8], yours: [u8], other_name: [u8]) {
+  require is_file_of(path, mine, name), is_file_of(path, yours, other_name)
+  claim mine == yours
+}
+
 pub fn Gate.answer(self, take connection: net.Conn) {
   // A paper is opened only if the rules give it to the helper that the caller was traced to.
   claim before io.Folder.open(_, opened) {
@@ -52,10 +67,12 @@ pub fn Gate.answer(self, take connection: net.Conn) {
     }
   }
 
-  // Marks go only to the folder of the helper that the caller was traced to.
-  claim before io.Folder.save_with(path: saved) {
-    any Roster.identify(_, _) returned caller {
-      caller.helper is some(helper) and saved.starts_with("{helper.name}/")
+  // Marks go only to the name that was asked for, directly in the caller's own folder of marks.
+  claim before io.Folder.save_with(folder, saved) {
+    identical(folder, @marks) and any audit.record_grant(_, visit) returned _ {
+      visit.caller.helper is some(helper)
+        and visit.request.cut(' ') is ("marks", some(name))
+        and is_file_of(saved, helper.name, name)
     }
   }
 

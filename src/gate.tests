@@ -207,10 +207,46 @@ test "marks are saved in the sender's own folder" {
 }
 
 test "marks can't be sent to another folder, or by a stranger" {
-  name = each("../scorer/ann", "scorer/ann", "/marks/scorer/ann", "..", ".hidden", "")
+  name = each(
+    "../scorer/ann",
+    "x/../../scorer/ann",
+    "scorer/ann",
+    "/marks/scorer/ann",
+    "..",
+    ".hidden",
+    "",
+  )
+
   expect ask(:essays, "marks {name}\n1\nxend\n") == refusal(:marks_name)
   expect ask(:stranger, new_marks) == refusal(:stranger)
   expect io.list_names("marks") == ["scorer"] and io.read_text("marks/scorer/ann") == "old"
+}
+
+test "whatever marks are named, only the sender's own folder changes" (pieces: List<Piece>) {
+  var expected = copy Fs.files
+  name = pieces.map(piece => piece.text).join("/")
+  reply = ask(:essays, "marks {name}\n1\nxend\n")
+  if pieces is [only] and only is not :up | :here | :empty {
+    expect reply == "ok\nok\n"
+    expected["marks/essays/{name}"] = ['x']
+  } else {
+    expect reply == refusal(:marks_name)
+  }
+
+  io.remove("log")
+  expect Fs.files == expected
+}
+
+test "a link among the marks doesn't lead to another helper's" {
+  if each(false, true) {
+    file_details.make_symlink("scorer", "marks/essays")
+  } else {
+    io.make_folders("marks/essays")
+    file_details.make_symlink("../scorer/ann", "marks/essays/ann")
+  }
+
+  _ = ask(:essays, new_marks)
+  expect io.read_text("marks/scorer/ann") == "old"
 }
 
 test "a helper that dies at any byte leaves the earlier marks, and nothing else" {
