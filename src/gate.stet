@@ -57,12 +57,33 @@ pub proof fn marks_are_apart(path: [u8], mine: [u8], name: [u8], yours: [u8], ot
 }
 
 pub fn Gate.answer(self, take connection: net.Conn) {
-  // A paper is opened only if the rules give it to the helper that the caller was traced to.
-  claim before io.Folder.open(_, opened) {
+  // Only the paper that was asked for is opened, in the papers folder, and only if the rules give
+  // it to the helper that the caller was traced to.
+  claim before io.Folder.open(folder, opened) {
+    identical(folder, @papers)
+      and any read_request(_) returned request { request.cut(' ') == ("get", opened) }
+      and any Roster.identify(_, _) returned caller {
+        caller.helper is some(helper)
+          and any PaperPath.parse(_) returned some(path) {
+            path.text == opened and helper.may_read(path)
+          }
+      }
+  }
+
+  // The file that's sent is the one that was opened, and has no second name.
+  claim before Channel.send_file(_, sent) {
+    any io.Folder.open(_, _) returned paper { identical(paper, sent) }
+      and any file_details.metadata_of<io.File>(file) returned found {
+        identical(file, sent) and found.links <= 1
+      }
+  }
+
+  // A list has just what the caller's own `read` lines find in the papers folder.
+  claim before Channel.send_body(_, body) {
     any Roster.identify(_, _) returned caller {
       caller.helper is some(helper)
-        and any PaperPath.parse(_) returned some(path) {
-          path.text == opened and helper.may_read(path)
+        and any listing.papers_matching(folder, patterns) returned found {
+          identical(folder, @papers) and patterns == helper.patterns and body == list_body(found)
         }
     }
   }
@@ -84,6 +105,10 @@ pub fn Gate.answer(self, take connection: net.Conn) {
 
   // Each entry is for this caller and this request, and goes to this gate's log.
   claim Roster.identify.calls.size == 1
+  claim before Roster.identify(roster, caller) {
+    roster == @roster and identical(caller, connection)
+  }
+
   claim before audit.record_grant(log, visit) { identical(log, @log) and is_this_visit(visit) }
   claim before audit.record(log, visit) { identical(log, @log) and is_this_visit(visit) }
 
@@ -174,9 +199,9 @@ fn Gate.serve(self, edit channel: Channel, visit: Visit) {
       channel.send_file(paper)
     }
     ("list", none) => {
-      lines = listing.papers_matching(@papers, helper.patterns).map(path => "{path.text}\n")
+      found = listing.papers_matching(@papers, helper.patterns)
       @grant(channel, visit)
-      channel.send_body(system.raw_name_bytes(lines.join("")))
+      channel.send_body(list_body(found))
     }
     ("marks", some(name)) => {
       // A leading dot is for the temporary file of a save that's under way.
@@ -187,6 +212,10 @@ fn Gate.serve(self, edit channel: Channel, visit: Visit) {
     }
     else => fail Refusal.unknown_request
   }
+}
+
+fn list_body(found: [PaperPath]) -> List<u8> {
+  system.raw_name_bytes(found.map(path => "{path.text}\n").join(""))
 }
 
 fn Gate.grant(self, channel: Channel, visit: Visit) {

@@ -13,6 +13,10 @@ const grace = 3s
 pub type Running { name: HelperName, child: exec.Child }
 
 pub fn start_all(helpers: [Helper], settings: [exec.EnvVar]) -> (Roster, List<Running>) {
+  claim if succeeds {
+    every entry in result.0.launched { helpers.has(entry.helper) }
+  }
+
   var roster = Roster { gatekeeper_pid: Process.pid() }, running = List<Running>()
   for helper in helpers {
     child = start(helper, settings)

@@ -29,6 +29,17 @@ const max_requests = 8192
 
 // Returns whether every helper succeeded, and every entry was logged.
 pub fn run(rules_file: Path, papers_folder: Path, results: Path) -> Bool {
+  // The gate serves the author's papers folder, to the helpers in the author's rules.
+  claim before serve(gate, _, _) {
+    any io.Folder.open_to_read(path) returned papers {
+      identical(path, papers_folder) and identical(papers, gate.papers)
+    }
+      and any load_rules(file) returned exam {
+        identical(file, rules_file)
+          and every entry in gate.roster.launched { exam.helpers.has(entry.helper) }
+      }
+  }
+
   exam = load_rules(rules_file)
   check_kernel()
   papers = io.Folder.open_to_read(papers_folder)

@@ -45,6 +45,10 @@ pub fn Channel.send_body(self, body: [u8]) { @send(concat(["{body.size}\n", body
 
 // Sends the closing line only if the file didn't change, so a mix of two versions isn't accepted.
 pub fn Channel.send_file(self, file: io.File) {
+  // No other file is read.
+  claim before io.File.read_with(source) { identical(source, file) }
+  claim never uses files except [io.File.fail_if_changed, io.File.size, io.File.read_with]
+
   file.fail_if_changed(() => {
     size = file.size()
     @send_line("{size}")
