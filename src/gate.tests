@@ -164,6 +164,16 @@ test "no link is followed, wherever it leads" {
   expect ask(:essays, "get essays/hard\n") == refusal(:hard_link)
 }
 
+test "a name that's swapped at any step of a path leads nowhere" {
+  gate = new_gate()
+  turn = each(0..=36)
+  Fs.simulate_swap_attack("papers", turn)
+  reply = gate.ask(:essays, "get essays/late/bo.txt\n")
+  if turn == 0 { expect Fs.was_swapped() }
+  if turn == 36 { expect not Fs.was_swapped() }  // So no step was left out.
+  if not Fs.was_swapped() { expect reply.contains("a late essay") }
+}
+
 test "a paper that the system won't open is refused" {
   Fs.denied = ["papers/key.txt"]
   expect ask(:scorer, "get key.txt\n") == refusal(:denied)

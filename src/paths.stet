@@ -29,7 +29,20 @@ pub fn PaperPath.parse(text: Str) -> PaperPath? {
 // One name in a pattern: key.txt is `exactly`, and ann-*.txt is `starred`.
 type NamePattern = exactly(Text) | starred(start: Text, end: Text)
 
+// The star stands for what's between the two ends, so they can't overlap.
+spec fn NamePattern.gives(self, name: [u8]) -> Bool {
+  match self {
+    :exactly(text) => name == text.bytes
+    :starred(start, end) => {
+      name.size >= start.size + end.size
+        and name == start.bytes + name[start.size..name.size - end.size] + end.bytes
+    }
+  }
+}
+
 fn NamePattern.matches(self, name: Str) -> Bool {
+  claim result == @gives(name)
+
   match self {
     :exactly(text) => name == text
     :starred(start, end) => {
@@ -67,6 +80,11 @@ pub fn Pattern.matches(self, path: PaperPath) -> Bool {
 
   // A star doesn't reach into a subfolder.
   claim if result and not @is_folder { path.names.size == @names.size }
+
+  // It gives all the paths that are deep enough and fit it name by name, and no others.
+  claim result
+    == ((if @is_folder { path.names.size > @names.size } else { path.names.size == @names.size })
+      and every at in 0..@names.size { @names[at].gives(path.names[at]) })
 
   has_depth = if @is_folder {
     path.names.size > @names.size
