@@ -40,12 +40,21 @@ pub Linux is Kernel {
   }
 
   fn caller_pid(self, connection: net.Conn) -> Int? {
+    claim if result is some(pid) {
+      any Sockets.peer_credentials(_) returned :known(peer) { peer.process == pid }
+    }
+
     :known(peer) = Sockets.peer_credentials(connection) else return none
     if peer.process == 0 { none } else { peer.process }  // 0 is in another PID namespace.
   }
 
   // A pidfd refers to the process itself, so unlike a pid it can't be recycled.
   fn is_caller_alive(self, connection: net.Conn) -> Bool {
+    claim result
+      == any Sockets.peer_namespaces(asked) returned :same(evidence) {
+        identical(asked, connection) and evidence.confirmed_by_pidfd
+      }
+
     Sockets.peer_namespaces(connection) is :same(evidence) and evidence.confirmed_by_pidfd
   }
 }

@@ -1,3 +1,9 @@
+import fake_net
+
+with fake_net.Network = fake_net.new_fake_network(fake_net.no_faults),
+  Net = fake_net.FakeNet {},
+  Sockets = fake_net.FakeSockets {}
+
 fn stat_of(name: [u8]) -> List<u8> {
   concat([
     "2553 (",
@@ -18,4 +24,16 @@ test "any name at all leaves the fields alone" (name: List<u8>) {
 
 test "a stat that's cut short is no status" {
   expect parse_stat(each("", "2553 (sh", "2553 (sh) R 2552")) is none
+}
+
+fn is_alive_given(answer: Sockets.peer_namespaces) -> Bool {
+  :ok(connection, _) = Sockets.pair() else panic("the fake has sockets")
+  Sockets.peer_namespaces.answer_next(answer)
+  Kernel.is_caller_alive(connection)
+}
+
+test "only a pidfd shows that a caller is alive" {
+  expect is_alive_given(:same(sockets.NamespaceEvidence { confirmed_by_pidfd: true }))
+  expect not is_alive_given(:same(sockets.NamespaceEvidence { confirmed_by_pidfd: false }))
+  expect not is_alive_given(each(:different, :unsupported, :failed(:closed), :failed(:denied)))
 }

@@ -1,6 +1,9 @@
 #!/usr/bin/env python3
-"""Uses up pids until Linux really hands one out again, in each direction."""
+"""Has Linux really hand a pid out again, in each direction."""
+import ctypes
+import errno
 import os
+import signal
 import socket
 import sys
 import threading
@@ -12,6 +15,28 @@ from support import *
 
 with open("/proc/sys/kernel/pid_max") as setting:
     PID_MAX = int(setting.read())
+
+
+def ask_for_pid(wanted, work):
+    """Runs `work` in a child that has that pid, and returns 0 or else why Linux refused."""
+    clone3, libc = 435, ctypes.PyDLL(None, use_errno=True)
+    pid = ctypes.c_int(wanted)
+    clone_args = (ctypes.c_uint64 * 10)(0, 0, 0, 0, signal.SIGCHLD, 0, 0, 0, ctypes.addressof(pid), 1)
+    child = libc.syscall(clone3, clone_args, ctypes.sizeof(clone_args))
+    if child < 0:
+        return ctypes.get_errno()
+    if child == 0:
+        try:
+            work()
+        finally:
+            os._exit(0)
+    os.waitpid(child, 0)
+    return 0
+
+
+def may_ask_for_pids():
+    """That takes a privilege, which Linux checks before it sees that this pid is in use."""
+    return ask_for_pid(os.getpid(), None) == errno.EEXIST
 
 
 def use_pid_by_thread():
@@ -34,7 +59,11 @@ def use_pid_by_fork(wanted, work):
 
 
 def fork_with_pid(wanted, work):
-    """Runs `work` in a child that has that pid. Threads are quicker, so they go most of the way."""
+    """Runs `work` in a child that has that pid."""
+    if may_ask_for_pids():
+        return wait_until(lambda: ask_for_pid(wanted, work) == 0)
+
+    # This uses up pids until that one comes round. Threads are quicker, so they go most of the way.
     deadline = time.monotonic() + 50
     latest = use_pid_by_thread()
     while time.monotonic() < deadline:
@@ -70,8 +99,8 @@ def connect_by_a_child():
 
 
 def main():
-    if PID_MAX > 65536:
-        return write(os.environ["SKIP_FILE"], "this machine has too many pids to use up")
+    if PID_MAX > 65536 and not may_ask_for_pids():
+        return write(os.environ["SKIP_FILE"], "too many pids to use up, and no right to choose one")
 
     # The lowest pids are never handed out again, so this gets past them.
     while use_pid_by_thread() < 300:

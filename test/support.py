@@ -1,4 +1,5 @@
 """What the Python scripts share. Each script also plays its own helpers."""
+import ctypes
 import json
 import os
 import resource
@@ -67,6 +68,11 @@ def start_gatekeeper(helpers, **options):
 def limit_files(count):
     """Returns a `preexec_fn` that lets the gatekeeper, and each helper, open only so many."""
     return lambda: resource.setrlimit(resource.RLIMIT_NOFILE, (count, count))
+
+
+def prctl(option, first, second=0):
+    if ctypes.CDLL(None, use_errno=True).prctl(option, *map(ctypes.c_ulong, [first, second, 0, 0])):
+        raise OSError(ctypes.get_errno(), "prctl failed")
 
 
 def play_part(functions):
