@@ -1,6 +1,7 @@
 // These tests run the real main on a simulated machine, whose helpers only play scripts. The
 // scripts in test/ use real processes.
 import exec { Script }
+import file_details
 import json
 import net
 import tasks
@@ -65,6 +66,15 @@ test "the results can't be among the papers, where a rule could give them away" 
     result =
       run_command("run --rules rules --papers papers --results {each("papers/out", "papers", ".")}")
     expect result.exit_code == 2 and result.stderr.contains("separate folders")
+  })
+}
+
+test "a new results folder is private to the author, whatever the umask" {
+  with_rules("helper a\nrun work", () => {
+    main_host().edit_disk(disk => disk.default_umask = 0)
+    expect run_command(run_line).exit_code == 0
+    found = main_host().run_function(() => file_details.metadata("results", false))
+    expect found?.mode == 0o700
   })
 }
 

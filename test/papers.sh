@@ -43,9 +43,11 @@ for paper in answers/key.txt essays/../answers/key.txt ../secret "$PWD/secret" \
 done
 END
 
+umask 0
 ODD_NAME=$odd_name "$PROGRAM" run --rules rules --papers papers --results results
 test "$(grep -c '"outcome":"granted","helper":"essay-checker"' results/access.log)" = 5
 test "$(grep -c '"outcome":"granted","helper":"scorer"' results/access.log)" = 1
 test "$(grep -c '"outcome":"refused","helper":"essay-checker"' results/access.log)" = 7
 test "$(wc -l < results/access.log)" = 13
 test ! -e results/socket
+test "$(stat -c %a results)" = 700
