@@ -4,6 +4,7 @@
 - **Is a link that stays inside the papers folder allowed?** The spec only forbids escapes. For now every symbolic link is refused, since one in essays/ could lead to the answer key. So is a file with a second hard link, whose other name could be anywhere.
 - **Do marks that are sent again replace the earlier ones?** For now they do, if they arrive whole and under the same name, even in a later run.
 - **Should a refusal fail the run?** For now it doesn't. It's logged and printed, and the helper decides whether it can go on.
+- **Should a helper that has made itself non-dumpable be served?** For now it's refused as a stranger if it connects by itself, unless the author is root. Linux hides its namespaces, and the standard library then won't confirm it by a pidfd, so serving it would risk rule 2. The gatekeeper prints that hint, and the helper can still run `$GATEKEEPER` to ask.
 
 ## Rules that must always hold
 1. A helper gets only the papers that my rules give it.

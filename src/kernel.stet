@@ -55,7 +55,12 @@ pub Linux is Kernel {
         identical(asked, connection) and evidence.confirmed_by_pidfd
       }
 
-    Sockets.peer_namespaces(connection) is :same(evidence) and evidence.confirmed_by_pidfd
+    answer = Sockets.peer_namespaces(connection)
+    if answer is :failed(:denied) {
+      Log.line("gatekeeper: Linux won't confirm a caller, which may be non-dumpable or setuid")
+    }
+
+    answer is :same(evidence) and evidence.confirmed_by_pidfd
   }
 }
 

@@ -2,10 +2,20 @@
 """A caller that Linux won't confirm gets nothing, even though it can be traced to a helper."""
 import os
 import socket
+import subprocess
 import sys
 
 sys.dont_write_bytecode = True
 from support import *
+
+
+PR_SET_DUMPABLE, PR_CAPBSET_DROP, CAP_SYS_PTRACE = 4, 24, 19
+
+
+def give_up_ptrace():
+    """This is the privilege that lets root, and no ordinary user, see a non-dumpable process."""
+    if os.geteuid() == 0:
+        prctl(PR_CAPBSET_DROP, CAP_SYS_PTRACE)
 
 
 def scorer():
@@ -20,11 +30,22 @@ def scorer():
     os.waitid(os.P_PID, child, os.WEXITED | os.WNOWAIT)
     assert ask("get key.txt", connection) == STRANGER
 
+    prctl(PR_SET_DUMPABLE, 0)
+    assert ask("get key.txt") == STRANGER
+
+    # The client is a new program, which is dumpable again, so the helper can still ask by that.
+    assert subprocess.check_output([os.environ["GATEKEEPER"], "get", "key.txt"]) == b"the key"
+
 
 def main():
     write("papers/key.txt", "the key")
-    assert start_gatekeeper({scorer: "key.txt"}).wait() == 0
-    assert [entry["outcome"] for entry in log_entries()] == ["granted", "refused"]
+    gatekeeper = start_gatekeeper(
+        {scorer: "key.txt"}, preexec_fn=give_up_ptrace, stderr=subprocess.PIPE
+    )
+    _, errors = gatekeeper.communicate()
+    assert gatekeeper.returncode == 0 and errors.count(b"non-dumpable") == 1, errors
+    outcomes = [entry["outcome"] for entry in log_entries()]
+    assert outcomes == ["granted", "refused", "refused", "granted"]
 
 
 play_part(globals())
