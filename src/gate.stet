@@ -243,8 +243,14 @@ fn Gate.open_paper(self, helper: Helper, requested: Str) -> io.File {
 
 // The marks go to a temporary file, which takes the name only when the whole body has come.
 fn Gate.save_marks(self, edit channel: Channel, helper: Helper, name: Str) {
+  claim before io.Folder.save_with(durable: is_durable) { is_durable }
+
   @marks.make_folders(helper.name)
-  @marks.save_with("{helper.name}/{name}", add => { _ = channel.receive_body(add) })
+  @marks.save_with("{helper.name}/{name}", add => {
+    claim if succeeds { Channel.receive_body returned _ }
+
+    _ = channel.receive_body(add)
+  })
 }
 
 // The marks are saved by now, so nothing that goes wrong here is reported as a failed request.

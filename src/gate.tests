@@ -331,3 +331,18 @@ test "whenever the gatekeeper stops, the log says what became of the marks" {
     expect outcomes == ["granted", "saved"]
   }
 }
+
+test "marks that are still on their way when the gatekeeper stops aren't saved" {
+  gate = new_gate()
+  sent = new_marks.bytes[..each(0..new_marks.size)]
+  tasks.cancel_when(
+    () => { _ = tasks.sleep(1s) },
+    () => {
+      (_near, far) = connect(:scorer, sent)
+      gate.answer(far)
+    },
+  )
+
+  expect io.list_names("marks/scorer") == ["ann"] and io.read_text("marks/scorer/ann") == "old"
+  expect logged() is ["refused scorer "] | ["granted scorer marks ann", "failed scorer marks ann"]
+}

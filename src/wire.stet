@@ -91,6 +91,8 @@ pub fn Channel.line_so_far(edit self) -> Text? {
 // Passes a body to `add` in pieces, and returns its size. It fails unless all of it came, so the
 // pieces mustn't be trusted until it returns.
 pub fn Channel.receive_body<E>(edit self, add: fn([u8]) fails E) -> Size {
+  claim if succeeds { last Channel.receive_line returned "end" }
+
   announced = @receive_line().parse_digits(10) else fail Broken.unexpected
   size = Size.of(announced) else fail Broken.unexpected
   var left = size
