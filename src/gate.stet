@@ -170,6 +170,10 @@ fn read_request(edit channel: Channel) -> Text {
 // Refuses a caller that was still waiting to be accepted when the run ended.
 pub fn Gate.turn_away(self, take connection: net.Conn) {
   claim is_logged_as(:refused, Broken.stopped.message)
+  claim before audit.record(log, visit) {
+    identical(log, @log) and Roster.identify(@roster) returned visit.caller
+  }
+
   claim never uses files except [audit.record, Roster.identify]
 
   var channel = Channel.new(connection)
