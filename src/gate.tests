@@ -3,6 +3,7 @@ import json
 import sim
 import sockets
 import system { FakeDisk, FakeLog }
+import unix
 import ./callers { Launched }
 import ./kernel { Kernel, ProcessId, Status }
 import ./rules { Rules }
@@ -345,4 +346,65 @@ test "marks that are still on their way when the gatekeeper stops aren't saved" 
 
   expect io.list_names("marks/scorer") == ["ann"] and io.read_text("marks/scorer/ann") == "old"
   expect logged() is ["refused scorer "] | ["granted scorer marks ann", "failed scorer marks ann"]
+}
+
+// What another program does to the name essays/ann.txt, between two of the gatekeeper's looks.
+type Change = nothing | remove | replace | link_key | link_outside
+
+type Changes = List<Change> where it.size <= 8
+
+// Makes the last of its changes first.
+shared type Meddler { changes: List<Change> }
+
+fn Meddler.meddle(edit self) {
+  if @changes.pop() is some(change) and change is not :nothing {
+    make_change(change) catch e { panic("the disk works: {e}") }
+  }
+}
+
+fn make_change(change: Change) {
+  essays = io.Folder.open_to_edit("papers/essays")
+  _ = FileControl.remove_in(essays.handle, "ann.txt")
+  match change {
+    :nothing | :remove => {}
+    :replace => essays.create_new("ann.txt", none).add("an essay")
+    :link_key => file_details.make_hard_link("papers/key.txt", "papers/essays/ann.txt")
+    :link_outside => file_details.make_hard_link("outside/ann.txt", "papers/essays/ann.txt")
+  }
+}
+
+Meddler is FileInfo {
+  forward id_of, open_parent, read_folder, read_names, read_link_in, disk_space, get_attribute
+  forward read_attributes, check_access, has_writer_in, take_cause, forget_causes
+  forward are_new_files_private
+
+  fn stat(edit self, at: system.At, follow: Bool) -> FileInfo.stat {
+    @meddle()
+    FileInfo.stat(at, follow)
+  }
+
+  fn stat_of(edit self, f: system.OpenFile) -> FileInfo.stat_of {
+    @meddle()
+    FileInfo.stat_of(f)
+  }
+
+  fn real_path_of(edit self, f: system.OpenFile) -> FileInfo.real_path_of {
+    @meddle()
+    FileInfo.real_path_of(f)
+  }
+}
+
+test "whatever is done to a paper's name meanwhile, the essay checker gets only essays" (
+  first: Change,
+  changes: Changes,
+) {
+  gate = new_gate()
+  var meddler = Meddler { changes: changes + [first] }
+  meddler.meddle()
+  reply = with FileInfo = take meddler { gate.ask(:essays, "get essays/ann.txt\n") }
+  if (changes + [first]).all(change => change is :nothing | :replace) {
+    expect reply == "ok\n8\nan essayend\n"
+  } else {
+    expect ["ok\n8\nan essayend\n", refusal(:missing), refusal(:hard_link)].has(reply)
+  }
 }
