@@ -4,6 +4,7 @@ import io
 import net
 import system
 import tasks
+import unix
 import ./audit { Outcome, Visit }
 import ./callers { Roster }
 import ./listing
@@ -13,6 +14,9 @@ import ./wire { Broken, Channel }
 
 // This keeps a silent stranger from holding a connection forever.
 const time_to_ask = 1m
+
+// A paper that's replaced just as it's opened is opened again, up to this many times in all.
+const max_opens = 100
 
 // `papers` is held open, and follows no link at any step of a path. So there's no moment between a
 // check and the open at which one could be swapped in.
@@ -76,6 +80,12 @@ pub fn Gate.answer(self, take connection: net.Conn) {
       and any file_details.metadata_of<io.File>(file) returned found {
         identical(file, sent) and found.links <= 1
       }
+      and any FileInfo.real_path_of(named) returned :ok(_) { identical(named, sent.handle) }
+  }
+
+  // Its name is looked for after its links are counted, so the name that was counted is that one.
+  claim before FileInfo.real_path_of(named) {
+    any file_details.metadata_of<io.File>(file) returned _ { identical(file.handle, named) }
   }
 
   // A list has just what the caller's own `read` lines find in the papers folder.
@@ -139,6 +149,7 @@ pub fn Gate.answer(self, take connection: net.Conn) {
   claim never uses files except [
     io.Folder.open,
     file_details.metadata_of,
+    Gate.has_kept_name,
     Channel.send_file,
     listing.papers_matching,
     io.Folder.make_folders,
@@ -231,7 +242,19 @@ fn Gate.grant(self, channel: Channel, visit: Visit) {
 fn Gate.open_paper(self, helper: Helper, requested: Str) -> io.File {
   path = PaperPath.parse(requested) else fail Refusal.not_plain
   if not helper.may_read(path) { fail Refusal.not_allowed }
-  paper = @papers.open(path.text) catch e {
+  for _ in 0..max_opens {
+    paper = @open_file(path)
+    if file_details.metadata_of(paper).links > 1 { fail Refusal.hard_link }
+
+    // If its name here has gone meanwhile, the one link that was counted may be somewhere else.
+    if @has_kept_name(paper, path) { return paper }
+  }
+
+  fail @papers.error(path.text, :changed)
+}
+
+fn Gate.open_file(self, path: PaperPath) -> io.File {
+  @papers.open(path.text) catch e {
     match e.reason {
       :link => fail Refusal.link
       :denied => fail Refusal.denied  // A link that's gone again by a second look is reported so.
@@ -240,9 +263,21 @@ fn Gate.open_paper(self, helper: Helper, requested: Str) -> io.File {
       else => fail e
     }
   }
+}
 
-  if file_details.metadata_of(paper).links > 1 { fail Refusal.hard_link }
-  paper
+// Whether the name that it was opened by has never been removed, even to be put back.
+fn Gate.has_kept_name(self, paper: io.File, path: PaperPath) -> Bool {
+  // Linux lowers the count of links just before it removes the name, and holds the folder's lock
+  // for both. Reading the folder waits for that lock. One that can't be read is still served from.
+  @papers.with_parent(path.text, (folder, _) => {
+    _ = FileInfo.read_names(folder.handle, true)
+  }) catch _ {}
+
+  match FileInfo.real_path_of(paper.handle) {
+    :ok(_) => true
+    :failed(:missing) => false
+    :failed(reason) => fail paper.error(reason)
+  }
 }
 
 // The marks go to a temporary file, which takes the name only when the whole body has come.

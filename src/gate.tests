@@ -3,7 +3,6 @@ import json
 import sim
 import sockets
 import system { FakeDisk, FakeLog }
-import unix
 import ./callers { Launched }
 import ./kernel { Kernel, ProcessId, Status }
 import ./rules { Rules }
@@ -167,11 +166,11 @@ test "no link is followed, wherever it leads" {
 
 test "a name that's swapped at any step of a path leads nowhere" {
   gate = new_gate()
-  turn = each(0..=36)
+  turn = each(0..=48)
   Fs.simulate_swap_attack("papers", turn)
   reply = gate.ask(:essays, "get essays/late/bo.txt\n")
   if turn == 0 { expect Fs.was_swapped() }
-  if turn == 36 { expect not Fs.was_swapped() }  // So no step was left out.
+  if turn == 48 { expect not Fs.was_swapped() }  // So no step was left out.
   if not Fs.was_swapped() { expect reply.contains("a late essay") }
 }
 
@@ -354,11 +353,12 @@ type Change = nothing | remove | replace | link_key | link_outside
 type Changes = List<Change> where it.size <= 8
 
 // Makes the last of its changes first.
-shared type Meddler { changes: List<Change> }
+shared type Meddler { changes: List<Change>, has_removed: Bool = false }
 
 fn Meddler.meddle(edit self) {
   if @changes.pop() is some(change) and change is not :nothing {
     make_change(change) catch e { panic("the disk works: {e}") }
+    @has_removed = true
   }
 }
 
@@ -388,9 +388,10 @@ Meddler is FileInfo {
     FileInfo.stat_of(f)
   }
 
+  // Linux says that a removed name is missing, where FakeDisk would give another of the file's.
   fn real_path_of(edit self, f: system.OpenFile) -> FileInfo.real_path_of {
     @meddle()
-    FileInfo.real_path_of(f)
+    if replace(edit @has_removed, false) { :failed(:missing) } else { FileInfo.real_path_of(f) }
   }
 }
 
@@ -399,12 +400,26 @@ test "whatever is done to a paper's name meanwhile, the essay checker gets only 
   changes: Changes,
 ) {
   gate = new_gate()
-  var meddler = Meddler { changes: changes + [first] }
-  meddler.meddle()
-  reply = with FileInfo = take meddler { gate.ask(:essays, "get essays/ann.txt\n") }
+  if first is not :nothing { make_change(first) }
+  reply = with FileInfo = Meddler { changes } { gate.ask(:essays, "get essays/ann.txt\n") }
   if (changes + [first]).all(change => change is :nothing | :replace) {
     expect reply == "ok\n8\nan essayend\n"
   } else {
     expect ["ok\n8\nan essayend\n", refusal(:missing), refusal(:hard_link)].has(reply)
   }
+}
+
+test "a paper that's replaced each time that it's opened isn't sent" {
+  gate = new_gate()
+  reply = with FileInfo = Meddler { changes: List.filled(10 * max_opens, Change.replace) } {
+    gate.ask(:essays, "get essays/ann.txt\n")
+  }
+
+  expect reply.starts_with("failed papers/essays/ann.txt: ")
+  expect logged() == ["failed essays get essays/ann.txt"]
+}
+
+test "a paper is served from a folder that can't be listed" {
+  file_details.chmod("papers/essays", 0o100)
+  expect ask(:essays, "get essays/ann.txt\n") == "ok\n8\nan essayend\n"
 }
