@@ -21,6 +21,7 @@ fn with_rules(text: Str, scene: fn()) {
       Exec.register("/bin/sh", Script { steps: [:sleep(1m)] }, ["work"])
       Exec.register("/bin/sh", Script { code: 3 }, ["break"])
       Exec.register("/bin/sh", Script { steps: [:sleep(24h)], ignores_signals: true }, ["hang"])
+      Exec.register("/bin/sh", Script { runnable: false }, ["unfit"])
       scene()
     },
   )
@@ -178,5 +179,14 @@ test "a run whose log is missing an entry fails, though its helpers succeeded" {
     expect process.wait_for_exit(70s) == 1
     expect process.stderr().contains(`"request":"list"`)
     expect process.stderr().ends_with("gatekeeper: the log is missing 1 of its entries\n")
+  })
+}
+
+test "a helper that can't start doesn't get the earlier ones killed without warning" {
+  with_rules("helper a\nrun work\nhelper b\nrun unfit", () => {
+    result = run_command(run_line)
+    expect result.exit_code == 2 and result.stderr.contains("can't start b")
+    expect Exec.signals.first() == :term
+    expect not main_host().run_function(() => io.exists("results/socket"))
   })
 }
