@@ -4,6 +4,7 @@ import exec { Script }
 import file_details
 import json
 import net
+import sim
 import tasks
 import server/scenarios { CommandResult, main_host, read_file, run_command, start_command, wait }
 import ./audit
@@ -189,4 +190,38 @@ test "a helper that can't start doesn't get the earlier ones killed without warn
     expect Exec.signals.first() == :term
     expect not main_host().run_function(() => io.exists("results/socket"))
   })
+}
+
+test "however early a run ends, its caller is logged and its helpers are warned" {
+  (last_command, is_signaled) = each(("work", true), ("unfit", true), ("unfit", false))
+  with_rules("helper a\nrun work\nhelper b\nrun work\nhelper c\nrun {last_command}", () => {
+    operation = each(1..=90)
+    began = Clock.monotonic()
+    process = start_command(run_line)
+    (exit_code, caller) = sim.pause_at_file_operation(
+      operation,
+      1m,
+      () => process.wait_for_exit(2m),
+      _ => {
+        connection = main_host().run_function(() => try_to_connect())
+        if is_signaled { process.signal(:term) }
+        connection
+      },
+    )
+
+    if operation == 90 { expect caller is none }  // So no operation was left out.
+    if caller is some(connection) {
+      expect exit_code == if is_signaled { 143 } else { 2 }
+      expect logged().size == if connection is none { 0 } else { 1 }
+
+      // Helpers that had their minute have ended by themselves.
+      started = Exec.calls.count(words => words.has("work"))
+      expect Exec.signals.count(signal => signal is :term) == started
+        or Clock.monotonic() - began >= 1m
+    }
+  })
+}
+
+fn try_to_connect() -> net.Conn? {
+  net.connect_at("results/socket") catch _ { none }
 }
