@@ -16,6 +16,7 @@
 
 ## Other rules that a user would notice
 - The rules are read once, at the start. A mistake in them stops the run before any helper starts.
+- If a helper can't be started, the run ends as it does at a signal, and exits with 2. It doesn't begin unless the hard limit on open files is at least 36, and 3 more for each helper.
 - The papers and results folders can't be inside one another, and only one run at a time can use a results folder. A new results folder is private to the author.
 - The socket is in the results folder, so a relative `--results` of over about 90 bytes stops the run. An absolute one works, though a helper that connects by itself may then need a shorter path.
 - Helpers run in the author's working folder, with the author's variables and output, and with no input. When a helper ends, whatever it left running is killed.

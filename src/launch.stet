@@ -12,14 +12,15 @@ const grace = 3s
 // Dropping it kills the helper, along with all that it started.
 pub type Running { name: HelperName, child: exec.Child }
 
-pub fn start_all(helpers: [Helper], settings: [exec.EnvVar]) -> (Roster, List<Running>) {
-  claim if succeeds {
-    every entry in result.0.launched { helpers.has(entry.helper) }
-  }
+// The helpers that have started, and why the next one couldn't, if the launch was cut short.
+pub data Launch { roster: Roster, running: List<Running>, failure: error.Error? }
+
+pub fn start_all(helpers: [Helper], settings: [exec.EnvVar]) -> Launch {
+  claim every entry in result.roster.launched { helpers.has(entry.helper) }
 
   var roster = Roster { gatekeeper_pid: Process.pid() }, running = List<Running>()
   for helper in helpers {
-    child = start(helper, settings)
+    child = start(helper, settings) catch e { return Launch { roster, running, failure: e } }
 
     // A helper that has already ended has no root, and can't call.
     if callers.find_root(Exec.pid(child), roster.gatekeeper_pid) is some(root) {
@@ -29,7 +30,7 @@ pub fn start_all(helpers: [Helper], settings: [exec.EnvVar]) -> (Roster, List<Ru
     running.push(Running { name: helper.name, child })
   }
 
-  (roster, running)
+  Launch { roster, running, failure: none }
 }
 
 // A tree puts a small process between the gatekeeper and the helper. That's the helper's root. It
@@ -53,12 +54,16 @@ fn Running.wait(self) -> Bool {
     :exited(0) => return true
     :exited(code) => Log.line("gatekeeper: {@name} failed with exit code {code}")
     :killed(signal) => Log.line("gatekeeper: {@name} was killed by signal {signal}")
-    :timed_out => {
-      _ = exec.stop(@child, :term, grace)
-      Log.line("gatekeeper: {@name} was stopped")
-    }
+    :timed_out => @stop()
     :gone => panic("each helper is waited for only once")
   }
 
   false
+}
+
+pub fn stop_all(running: [Running]) { _ = tasks.map(running, helper => helper.stop()) }
+
+fn Running.stop(self) {
+  _ = exec.stop(@child, :term, grace)
+  Log.line("gatekeeper: {@name} was stopped")
 }

@@ -10,7 +10,7 @@ import unix
 import ./audit
 import ./gate { Gate }
 import ./kernel { Kernel }
-import ./launch
+import ./launch { Launch }
 import ./rules { Rules }
 
 // After the last helper ends, this is the time to finish the requests that it left behind.
@@ -21,7 +21,8 @@ const time_to_accept = 100ms
 
 // A helper or a request keeps up to three files open, and may briefly need a fourth. The gatekeeper
 // has some of its own, such as the log.
-const files_each = 4
+const files_kept = 3
+const files_each = files_kept + 1
 const own_files = 32
 
 // Even where files are plentiful, each request takes memory.
@@ -48,6 +49,7 @@ pub fn run(rules_file: Path, papers_folder: Path, results: Path) -> Bool {
 
   exam = load_rules(rules_file)
   check_kernel()
+  check_files(exam.helpers.size)
   papers = io.Folder.open_to_read(papers_folder)
   if io.is_within(results, papers_folder) or io.is_within(papers_folder, results) {
     fail error.other("the papers and the results need separate folders, neither inside the other")
@@ -60,19 +62,28 @@ pub fn run(rules_file: Path, papers_folder: Path, results: Path) -> Bool {
 
   marks = io.Folder.open_or_create("{results}/marks")
   socket: Path = "{results}/socket"
+  settings = helper_settings(results)
   listener = net.listen_at(socket)
 
   // Nothing is accepted until the roster is complete, so an early caller just waits.
-  (roster, running) = launch.start_all(exam.helpers, helper_settings(socket))
+  Launch { roster, running, failure } = launch.start_all(exam.helpers, settings)
   gate = Gate { roster, papers, marks, log: "{results}/access.log" }
-  has_succeeded = tasks.cancel_when(
-    () => {
-      all_succeeded = launch.wait_for_all(running)
-      _ = tasks.sleep(last_call)
-      all_succeeded
-    },
-    () => serve(gate, listener, socket),
-  )
+  has_succeeded = with audit.Turn = audit.one_at_a_time() {
+    if failure is some(e) {
+      turn_away_waiting(gate, listener, socket)  // This is first, while they can still be traced.
+      launch.stop_all(running)
+      fail e
+    }
+
+    tasks.cancel_when(
+      () => {
+        all_succeeded = launch.wait_for_all(running)
+        _ = tasks.sleep(last_call)
+        all_succeeded
+      },
+      () => serve(gate, listener, socket),
+    )
+  }
 
   lost = audit.lost_entries()
   if lost > 0 {
@@ -84,30 +95,44 @@ pub fn run(rules_file: Path, papers_folder: Path, results: Path) -> Bool {
 
 // Answers callers until it's canceled, and then refuses those that were still waiting.
 fn serve(gate: Gate, listener: net.Conn, socket: Path) {
-  room = room_for_requests(gate.roster.launched.size)
-  with audit.Turn = audit.one_at_a_time() {
-    tasks.workers(
-      max_tasks: room,
-      () => listener.next_client(),
-      connection => gate.answer(connection),
-    )
-    tasks.uncanceled(forever, () => {
-      // Nobody can join the queue after this.
-      io.remove(socket) catch e { Log.line("gatekeeper: can't remove the socket: {e}") }
+  tasks.workers(
+    max_tasks: room_for_requests(gate.roster.launched.size),
+    () => listener.next_client(),
+    connection => gate.answer(connection),
+  )
 
-      // A busy pool's accept could time out with callers left, so the last one is made alone.
-      while next_waiting(listener) is :ok(first) {
-        gate.turn_away(first)
-        tasks.workers(max_tasks: room, () => next_waiting(listener), next => gate.turn_away(next))
-      }
-    })
-  }
+  turn_away_waiting(gate, listener, socket)
+}
+
+fn turn_away_waiting(gate: Gate, listener: net.Conn, socket: Path) {
+  room = room_for_requests(gate.roster.launched.size)
+  tasks.uncanceled(forever, () => {
+    // Nobody can join the queue after this.
+    io.remove(socket) catch e { Log.line("gatekeeper: can't remove the socket: {e}") }
+
+    // A busy pool's accept could time out with callers left, so the last one is made alone.
+    while next_waiting(listener) is :ok(first) {
+      gate.turn_away(first)
+      tasks.workers(max_tasks: room, () => next_waiting(listener), next => gate.turn_away(next))
+    }
+  })
 }
 
 // How many can be answered at once. Any more could leave no file free for the log or for /proc.
 fn room_for_requests(helpers: Size) -> Int {
+  (spare_files() / files_each - helpers).clamp(1, max_requests)
+}
+
+// Unless the helpers leave enough files for one request, none could be logged.
+fn check_files(helpers: Size) {
+  if spare_files() - helpers * files_kept < files_each {
+    fail error.other("the limit on open files is too low for {helpers} helpers. Raise ulimit -Hn")
+  }
+}
+
+fn spare_files() -> Int {
   :ok(max_files, _) = Process.resource_limit(:files) else panic("Linux has a limit on open files")
-  ((max_files - own_files) / files_each - helpers).clamp(1, max_requests)
+  max_files - own_files
 }
 
 fn next_waiting(listener: net.Conn) -> tasks.Next<net.Conn> {
@@ -134,7 +159,8 @@ fn check_kernel() {
 }
 
 // Both paths are absolute, since a helper may change its working folder.
-fn helper_settings(socket: Path) -> List<exec.EnvVar> {
+fn helper_settings(results: Path) -> List<exec.EnvVar> {
   :ok(program) = Process.program_path() else fail error.other("can't find this program's file")
-  [exec.any_env("GATEKEEPER", program), exec.any_env("GATEKEEPER_SOCKET", io.real_path(socket))]
+  socket = "{io.real_path(results)}/socket"
+  [exec.any_env("GATEKEEPER", program), exec.any_env("GATEKEEPER_SOCKET", socket)]
 }

@@ -1,0 +1,41 @@
+#!/usr/bin/env python3
+"""The launch is cut short, or has barely enough files, and every request is still logged."""
+import os
+import shutil
+import subprocess
+import sys
+
+sys.dont_write_bytecode = True
+from support import *
+
+MOST_HELPERS = (128 - 36) // 3
+
+
+def run(commands):
+    write("rules", "".join(f"helper h{n}\nrun {command}\n" for n, command in enumerate(commands)))
+    arguments = "run --rules rules --papers papers --results results".split()
+    return subprocess.run(
+        [os.environ["PROGRAM"], *arguments], preexec_fn=limit_files(128), stderr=subprocess.PIPE
+    )
+
+
+def main():
+    write("papers/key.txt", "the key")
+    ended = run(["touch ran"] * (MOST_HELPERS + 1))
+    assert ended.returncode == 2 and b"limit on open files" in ended.stderr, ended.stderr
+    assert not os.path.exists("ran")
+
+    ended = run(['"$GATEKEEPER" marks m rules'] * MOST_HELPERS)
+    assert ended.returncode == 0 and len(log_entries()) == 2 * MOST_HELPERS, ended.stderr
+    shutil.rmtree("results")
+
+    # Linux won't take the last command, which is too long.
+    ended = run(['"$GATEKEEPER" list; sleep 60'] * (MOST_HELPERS - 1) + ["x" * 10_000_000])
+    assert ended.returncode == 2 and b"can't start" in ended.stderr, ended.stderr
+    assert ended.stderr.count(b" was stopped") == MOST_HELPERS - 1, ended.stderr
+    entries = log_entries()
+    assert len(entries) == ended.stderr.count(b'" refused: '), ended.stderr
+    assert all(entry["outcome"] == "refused" and "helper" in entry for entry in entries), entries
+
+
+play_part(globals())
