@@ -10,9 +10,12 @@ fn is_helper_name(text: Str) -> Bool {
   text != "" and text.bytes.all(byte => name_characters.has(byte))
 }
 
+// Linux can't pass a NUL byte to a program.
+pub type Command = Text where not it.has('\0')
+
 pub type Helper {
   pub readonly name: HelperName,
-  pub readonly command: Text,
+  pub readonly command: Command,
   pub readonly patterns: List<Pattern>,
 }
 
@@ -86,7 +89,7 @@ fn parse_helper(heading: Line, body: [Line]) -> Helper {
   name = HelperName.of(heading.value)
     else fail heading.mistake("a helper's name can have only a to z, 0 to 9, - and _")
 
-  var command: Text? = none, patterns = List<Pattern>()
+  var command: Command? = none, patterns = List<Pattern>()
   for line in body {
     match line.keyword {
       "run" if command is none => command = line.value
