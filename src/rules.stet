@@ -92,7 +92,9 @@ fn parse_helper(heading: Line, body: [Line]) -> Helper {
   var command: Command? = none, patterns = List<Pattern>()
   for line in body {
     match line.keyword {
-      "run" if command is none => command = line.value
+      "run" if command is none => {
+        command = Command.of(line.value) else fail line.mistake("a command can't have a NUL byte")
+      }
       "run" => fail line.mistake("{name} already has a `run` line")
       "read" => patterns.push(Pattern.parse(line.value) catch e { fail line.mistake(e.message) })
       else => fail line.mistake("expected `helper`, `run` or `read`")
