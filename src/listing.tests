@@ -32,3 +32,9 @@ test "a name with a line break is reported, and can't add a line to the list" {
   Fs.write_file("papers/ab/x\nb", "")
   expect listed("ab/") == ["ab/a"] and Log.lines.size == 1
 }
+
+test "a link in place of a candidate's folder is reported, since it hides their papers" {
+  file_details.make_symlink("../ab", "papers/a/cy")
+  expect listed("a/*/a") == ["a/a/a", "a/b/a"]
+  expect Log.lines.size == 1 and Log.lines[0].contains("a/cy")
+}
