@@ -38,3 +38,20 @@ test "a link in place of a candidate's folder is reported, since it hides their 
   expect listed("a/*/a") == ["a/a/a", "a/b/a"]
   expect Log.lines.size == 1 and Log.lines[0].contains("a/cy")
 }
+
+test "a paper that's given is listed, or else the link that hides it is listed or reported" {
+  link: Text = each("a", "a/a", "a/b", "a/a/b", "ab", "b")
+  papers: Path = "papers"
+  place = papers.inside(link) else panic("the link is among the papers")
+  io.rename(place, "moved")
+  file_details.make_symlink("/here/moved", place)
+  text = each("a", "*", "a*") + each("", "/a", "/*") + each("", "/", "/a", "/*")
+  pattern = Pattern.parse(text)
+  found = listed(text)
+  is_shown = found.has(link) or Log.lines.any(line => line.starts_with("gatekeeper: {link} "))
+  for name in all_papers {
+    if PaperPath.parse(name) is some(path) and pattern.matches(path) and not found.has(name) {
+      expect name.starts_with("{link}/") and is_shown
+    }
+  }
+}
