@@ -79,3 +79,23 @@ test "a file that changes while it's sent has no closing line" {
     },
   )
 }
+
+test "whatever size a file reports, it arrives as it is or not at all" (
+  contents: List<u8>,
+  reported: u8,
+) {
+  Fs.files["paper"] = contents
+  paper = io.open("paper")
+  Disk.size.answer_next(:ok(reported))
+  var (near, far) = channel_pair()
+  (body, was_sent) = tasks.all(
+    () => some(body_from(edit near)) catch _ { none },
+    () => {
+      far.send_file(paper) catch _ { return false }
+      true
+    },
+  )
+
+  expect was_sent == (contents.size == reported)
+  expect body == if was_sent { contents } else { none }
+}
