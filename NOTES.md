@@ -27,7 +27,7 @@
 - Up to 8,192 requests are answered at once, or about a quarter of the hard limit on open files if that's less. The rest wait their turn.
 - A request's line has to come within a minute, and can have 64 KB. Papers and marks have no limit on size or time.
 - A paper that's forbidden gets the same refusal whether or not it exists.
-- A paper or a file of marks that changes while it's being sent isn't accepted.
+- A paper or a file of marks that changes while it's being sent isn't accepted. Nor is one whose size is misreported, as in /proc.
 - `list` includes links and other odd files that the rules match, so that asking for one shows the mistake. It leaves out a name with a line break, and whatever is behind a link that's in place of a folder, and reports each on the gatekeeper's standard error.
 - A name for marks can't have a slash, or begin with a dot.
 - If the log can't be written, nothing is granted, the entry goes to standard error, and the run fails.

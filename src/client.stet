@@ -29,7 +29,7 @@ pub fn send_marks(name: Str, path: Path) {
   var channel = send_request("marks {name}")
 
   // The gatekeeper hangs up early if it can't save them, and its reply then says why.
-  channel.send_file(file) catch Broken(_) { Net.shutdown(channel.connection) }
+  channel.send_file(file) catch Broken.hung_up { Net.shutdown(channel.connection) }
   receive_ok(edit channel)
 }
 

@@ -43,17 +43,34 @@ pub fn Channel.send_line(self, line: Str) {
 
 pub fn Channel.send_body(self, body: [u8]) { @send(concat(["{body.size}\n", body, "end\n"])) }
 
-// Sends the closing line only if the file didn't change, so a mix of two versions isn't accepted.
+// Sends the closing line only if the file didn't change, so a mix of two versions isn't accepted,
+// and only if its size was right, which in /proc or on a mounted drive it may not be.
 pub fn Channel.send_file(self, file: io.File) {
   // No other file is read.
   claim before io.File.read_with(source) { identical(source, file) }
-  claim never uses files except [io.File.fail_if_changed, io.File.size, io.File.read_with]
+  claim before io.File.read_at(source, _, _) { identical(source, file) }
+  claim never uses files except [
+    io.File.fail_if_changed,
+    io.File.size,
+    io.File.read_with,
+    io.File.read_at,
+  ]
 
-  file.fail_if_changed(() => {
-    size = file.size()
-    @send_line("{size}")
-    file.read_with(max_bytes: size, chunk => @send(chunk))
-  }) catch e {
+  {
+    was_whole = file.fail_if_changed(() => {
+      size = file.size()
+      @send_line("{size}")
+      var left: Int = size, beyond: [u8; 1] = [0]
+      file.read_with(max_bytes: size, chunk => {
+        @send(chunk)
+        left -= chunk.size
+      })
+
+      left == 0 and file.read_at(size, edit beyond) == 0
+    })
+
+    if not was_whole { fail Broken.wrong_size }
+  } catch e {
     Net.shutdown(@connection)  // Anything that followed would be taken for the rest of the file.
     fail e
   }
