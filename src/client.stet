@@ -40,7 +40,8 @@ fn send_request(request: Str) -> Channel {
   socket = settings.path("GATEKEEPER_SOCKET")
     else fail error.other("GATEKEEPER_SOCKET isn't set, so this wasn't started by a helper")
 
-  var channel = Channel.new(net.connect_at(socket))
+  // A busy gatekeeper may have no room for another caller for a long time.
+  var channel = Channel.new(net.connect_within(net.socket_at(socket), 0, forever))
   channel.send_line(request)
   receive_ok(edit channel)
   channel
