@@ -9,6 +9,7 @@ echo 'a secret' > secret
 odd_name=$(printf 'essays/caf\351 *.txt')
 echo 'an odd one' > "papers/$odd_name"
 : > papers/essays/blank.txt
+echo 'no option' > papers/-h
 head -c 200000000 /dev/urandom > papers/essays/scan.tiff
 ln -s ../answers/key.txt papers/essays/key.txt
 ln -s ../.. papers/essays/up
@@ -21,6 +22,9 @@ helper essay-checker
 helper scorer
   run cd / && test "$("$GATEKEEPER" get answers/key.txt)" = 'the key'
   read answers/
+helper unlucky
+  run "$GATEKEEPER" get -- -h > /dev/full; test $? = 3
+  read -h
 helper quick
   run true
 END
@@ -41,6 +45,11 @@ for paper in answers/key.txt essays/../answers/key.txt ../secret "$PWD/secret" \
   test $code = 1
   test ! -s fetched
 done
+
+# This isn't sent, since the part before the break would be taken for the whole name.
+code=0
+"$GATEKEEPER" get "$(printf 'essays/ann.txt\nx')" > fetched || code=$?
+test $code = 2
 END
 
 umask 0
@@ -48,6 +57,7 @@ ODD_NAME=$odd_name "$PROGRAM" run --rules rules --papers papers --results result
 test "$(grep -c '"outcome":"granted","helper":"essay-checker"' results/access.log)" = 5
 test "$(grep -c '"outcome":"granted","helper":"scorer"' results/access.log)" = 1
 test "$(grep -c '"outcome":"refused","helper":"essay-checker"' results/access.log)" = 7
-test "$(wc -l < results/access.log)" = 13
+test "$(grep -c '"outcome":"granted","helper":"unlucky"' results/access.log)" = 1
+test "$(grep -vc '"helper":"unlucky"' results/access.log)" = 13
 test ! -e results/socket
 test "$(stat -c %a results)" = 700
