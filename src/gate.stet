@@ -145,6 +145,14 @@ pub fn Gate.answer(self, take connection: net.Conn) {
 
   claim after io.Folder.save_with returned _ { audit.record(outcome: :saved) called }
 
+  // A caller hears nothing that isn't logged yet, so a kill can't lose an answer that was given.
+  claim before Channel.send_line(_, _) {
+    audit.record called
+      or (audit.record_grant returned _
+        and Gate.serve never failed
+        and io.Folder.save_with never returned _)
+  }
+
   // There's no other way to a file.
   claim never uses files except [
     io.Folder.open,
@@ -185,6 +193,7 @@ pub fn Gate.turn_away(self, take connection: net.Conn) {
     identical(log, @log) and Roster.identify(@roster) returned visit.caller
   }
 
+  claim before Channel.send_line(_, _) { audit.record called }
   claim never uses files except [audit.record, Roster.identify]
 
   var channel = Channel.new(connection)
