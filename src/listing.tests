@@ -55,3 +55,9 @@ test "a paper that's given is listed, or else the link that hides it is listed o
     }
   }
 }
+
+test "a folder that can't be read fails the list, and doesn't shorten it" {
+  file_details.chmod("papers/a/b", 0)
+  expect listed("a/") fails io.Error { reason: :denied, .. }
+  expect listed("ab/") == ["ab/a"]
+}

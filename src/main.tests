@@ -6,6 +6,7 @@ import json
 import net
 import sim
 import tasks
+import unix
 import server/scenarios { CommandResult, main_host, read_file, run_command, start_command, wait }
 import ./audit
 
@@ -39,6 +40,10 @@ test "a mistake in the rules stops the run before any helper starts" {
   })
 }
 
+test "the rules may begin with a byte-order mark" {
+  with_rules("\u{feff}helper a\nrun work", () => { expect run_command(run_line).exit_code == 0 })
+}
+
 test "the helpers run side by side" {
   with_rules("helper a\nrun work\nhelper b\nrun work", () => {
     expect start_command(run_line).wait_for_exit(70s) == 0
@@ -53,12 +58,14 @@ test "a helper that fails is reported, and the others go on" {
   })
 }
 
-test "SIGTERM stops the helpers, even one that ignores it" {
+test "a signal stops the helpers, and one that ignores it is killed after 3 seconds" {
   with_rules("helper a\nrun work\nhelper b\nrun hang", () => {
     process = start_command(run_line)
     wait(1s)
-    process.signal(:term)
-    expect process.wait_for_exit(5s) == 143
+    (signal, exit_code) = each((unix.SignalKind.term, 143), (:int, 130), (:hup, 129))
+    process.signal(signal)
+    expect process.wait_for_exit(2900ms) is none
+    expect process.wait_for_exit(2s) == exit_code
     expect process.stderr() == "gatekeeper: a was stopped\ngatekeeper: b was stopped\n"
   })
 }
@@ -77,6 +84,20 @@ test "a new results folder is private to the author, whatever the umask" {
     expect run_command(run_line).exit_code == 0
     found = main_host().run_function(() => file_details.metadata("results", false))
     expect found?.mode == 0o700
+  })
+}
+
+test "a later run keeps the earlier marks and log" {
+  with_rules("helper a\nrun work", () => {
+    expect run_command(run_line).exit_code == 0
+    main_host().edit_disk(disk => disk.write_file("results/marks/a/ann", "71"))
+    main_host().edit_disk(disk => disk.write_file("results/access.log", "earlier\n"))
+    process = start_command(run_line)
+    wait(1s)
+    expect run_command("GATEKEEPER_SOCKET=results/socket list").exit_code == 1
+    expect process.wait_for_exit(70s) == 0
+    expect read_file("results/marks/a/ann") == "71"
+    expect (read_file("results/access.log") else "").lines() is ["earlier", _]
   })
 }
 

@@ -35,6 +35,7 @@ test "a mistake is reported with its line" {
     ("read essays/", 1, "`helper NAME` first"),
     ("helper a\nread essays/", 1, "no `run` line"),
     ("helper ../a\nrun x", 1, "name can have only"),
+    ("helper A\nrun x", 1, "name can have only"),  // Some disks would give A and a one folder.
     ("helper a\nrun x\0y", 2, "NUL"),
     ("helper a\nrun x\nrun y", 3, "already has"),
     ("helper a\nrun x\n\nhelper a\nrun y", 4, "already a helper"),
