@@ -157,7 +157,9 @@ pub fn Gate.answer(self, take connection: net.Conn) {
   claim never uses files except [
     io.Folder.open,
     file_details.metadata_of,
-    Gate.has_kept_name,
+    io.Folder.with_parent,
+    FileInfo.read_names,
+    FileInfo.real_path_of,
     Channel.send_file,
     listing.papers_matching,
     io.Folder.make_folders,

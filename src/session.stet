@@ -44,7 +44,7 @@ pub fn run(rules_file: Path, papers_folder: Path, results: Path) -> Bool {
   // No helper starts on a kernel that can't confirm a caller.
   claim before launch.start_all(_, _) { Kernel.is_caller_alive returned true }
 
-  // Once it's listening, there's no way out that leaves a caller unanswered.
+  // Once it's listening, every way out looks for callers.
   claim after net.listen_at(_) returned _ { Net.accept called }
 
   exam = load_rules(rules_file)
