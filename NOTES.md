@@ -4,7 +4,11 @@
 - **Is a link that stays inside the papers folder allowed?** The spec only forbids escapes. For now every symbolic link is refused, since one in essays/ could lead to the answer key. So is a file with a second hard link, whose other name could be anywhere.
 - **Do marks that are sent again replace the earlier ones?** For now they do, if they arrive whole and under the same name, even in a later run.
 - **Should a refusal fail the run?** For now it doesn't. It's logged and printed, and the helper decides whether it can go on.
-- **Should a helper that has made itself non-dumpable be served?** For now it's refused as a stranger if it connects by itself, unless the author is root. Linux hides its namespaces, and the standard library then won't confirm it by a pidfd, so serving it would risk rule 2. The gatekeeper prints that hint, and the helper can still run `$GATEKEEPER` to ask.
+- **Should a helper that has made itself non-dumpable be served?** For now it's refused as a stranger if it connects by itself, unless the author is root. Linux hides its namespaces, and the standard library then won't confirm it by a pidfd, so serving it would risk rule 2. The gatekeeper prints that hint, and the helper can still run `$GATEKEEPER` to ask. The same goes for a process whose main thread has ended.
+- **Should a `read` line that gives nothing stop the run?** For now it doesn't. So `read essays`, without its slash, or a misspelled folder gives an empty list, and the run can succeed with nobody marked. A paper that `list` leaves out and reports doesn't fail the run either.
+- **Should a helper in a sandbox be served?** For now a caller in a user or network namespace of its own can't be confirmed, so it's a stranger.
+- **Should strangers be turned away before they ask?** For now each has its minute, so that the log can say what it wanted. Enough silent ones keep the helpers waiting for that long.
+- **How long should the gatekeeper wait for its log?** While another program holds access.log's lock, every request waits, and so does the end of the run. The alternative is a time limit, after which the entries go to standard error and the run fails.
 
 ## Rules that must always hold
 1. A helper gets only the papers that my rules give it.
@@ -19,15 +23,17 @@
 - If a helper can't be started, the run ends as it does at a signal, and exits with 2. It doesn't begin unless the hard limit on open files is at least 36, and 3 more for each helper.
 - The papers and results folders can't be inside one another, and only one run at a time can use a results folder. A new results folder is private to the author.
 - The socket is in the results folder, so a relative `--results` of over about 90 bytes stops the run. An absolute one works, though a helper that connects by itself may then need a shorter path.
-- Helpers run in the author's working folder, with the author's variables and output, and with no input. When a helper ends, whatever it left running is killed.
+- Helpers run in the author's working folder, with the author's output and variables, apart from those that begin with STET_, and with no input. When a helper ends, whatever it left running is killed.
 - At SIGINT, SIGTERM or SIGHUP, nothing more is granted, marks that are on their way may be dropped, and helpers have 3 seconds before they're killed. The gatekeeper has a minute to finish its log, unless there's a second Ctrl-C.
 - After the last helper ends, the requests that are under way have 200 ms to finish. However a run ends, each caller that's still waiting is refused and logged.
 - A connection belongs to the process that made it, even if that hands it to another.
-- A caller in a user or network namespace of its own can't be confirmed, so it's a stranger.
 - Up to 8,192 requests are answered at once, or about a quarter of the hard limit on open files if that's less. The rest wait their turn.
 - A request's line has to come within a minute, and can have 64 KB. Papers and marks have no limit on size or time.
 - A paper that's forbidden gets the same refusal whether or not it exists.
 - A paper or a file of marks that changes while it's being sent isn't accepted. Nor is one whose size is misreported, as in /proc.
 - `list` includes links and other odd files that the rules match, so that asking for one shows the mistake. It leaves out a name with a line break, and whatever is behind a link that's in place of a folder, and reports each on the gatekeeper's standard error.
+- If the disk fails at the last step of a save, the helper and the log are told `failed`, though the new marks may be there, whole.
 - A name for marks can't have a slash, or begin with a dot.
+- While nobody reads the gatekeeper's standard error, as in a pager, a refusal holds up every request.
+- If access.log is moved or removed during a run, a new one is begun.
 - If the log can't be written, nothing is granted, the entry goes to standard error, and the run fails.
