@@ -143,7 +143,7 @@ fn next_waiting(listener: net.Conn) -> tasks.Next<net.Conn> {
 }
 
 fn load_rules(file: Path) -> Rules {
-  Rules.parse(io.read_text(file).trim_prefix("\u{feff}")) catch rules.Mistake(mistake) {
+  Rules.parse(io.read_text(file)) catch rules.Mistake(mistake) {
     fail error.other("{file}, line {mistake.line_number}: {system.unquoted_line(mistake.message)}")
   }
 }
