@@ -1,14 +1,7 @@
 # Notes
 
 ## Open questions
-- **Is a link that stays inside the papers folder allowed?** The spec only forbids escapes. For now every symbolic link is refused, since one in essays/ could lead to the answer key. So is a file with a second hard link, whose other name could be anywhere.
-- **Do marks that are sent again replace the earlier ones?** For now they do, if they arrive whole and under the same name, even in a later run.
-- **Should a refusal fail the run?** For now it doesn't. It's logged and printed, and the helper decides whether it can go on.
-- **Should a helper that has made itself non-dumpable be served?** For now it's refused as a stranger if it connects by itself, unless the author is root. Linux hides its namespaces, and the standard library then won't confirm it by a pidfd, so serving it would risk rule 2. The gatekeeper prints that hint, and the helper can still run `$GATEKEEPER` to ask. The same goes for a process whose main thread has ended.
 - **Should a `read` line that gives nothing stop the run?** For now it doesn't. So `read essays`, without its slash, or a misspelled folder gives an empty list, and the run can succeed with nobody marked. A paper that `list` leaves out and reports doesn't fail the run either.
-- **Should a helper in a sandbox be served?** For now a caller in a user or network namespace of its own can't be confirmed, so it's a stranger.
-- **Should strangers be turned away before they ask?** For now each has its minute, so that the log can say what it wanted. Enough silent ones keep the helpers waiting for that long.
-- **How long should the gatekeeper wait for its log?** While another program holds access.log's lock, every request waits, and so does the end of the run. The alternative is a time limit, after which the entries go to standard error and the run fails.
 
 ## Rules that must always hold
 1. A helper gets only the papers that my rules give it.
@@ -26,6 +19,12 @@
 - Helpers run in the author's working folder, with the author's output and variables, apart from those that begin with STET_, and with no input. When a helper ends, whatever it left running is killed.
 - At SIGINT, SIGTERM or SIGHUP, nothing more is granted, marks that are on their way may be dropped, and helpers have 3 seconds before they're killed. The gatekeeper has a minute to finish its log, unless there's a second Ctrl-C.
 - After the last helper ends, the requests that are under way have 200 ms to finish. However a run ends, each caller that's still waiting is refused and logged.
+- Every symbolic link is refused, even one that stays inside the papers folder. So is a paper with a second hard link.
+- Marks that arrive whole replace those of the same name, even from an earlier run.
+- A refusal doesn't by itself fail the run. It's logged and printed, and the helper decides whether it can go on.
+- A caller that Linux won't confirm is a stranger. That's one in a sandbox's user or network namespace, one whose main thread has ended, and a non-dumpable one, unless the author is root. A non-dumpable helper can still run `$GATEKEEPER` to ask.
+- A stranger keeps its minute to ask, so that the log can say what it wanted. Enough silent ones keep the helpers waiting for that long.
+- The gatekeeper waits for as long as another program locks access.log, and so does every request. Only a signal puts a limit on that.
 - A connection belongs to the process that made it, even if that hands it to another.
 - Up to 8,192 requests are answered at once, or about a quarter of the hard limit on open files if that's less. The rest wait their turn.
 - A request's line has to come within a minute, and can have 64 KB. Papers and marks have no limit on size or time.

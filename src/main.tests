@@ -192,6 +192,21 @@ test "after a signal, the run waits for a log that's slow to take its last entri
   })
 }
 
+test "a run waits for as long as another program locks its log" {
+  with_rules("helper a\nrun work", () => {
+    process = start_command(run_line)
+    wait(1s)
+    as_caller(connection => {
+      _lock = io.lock("results/access.log")
+      connection.add("list\n")
+      expect process.wait_for_exit(10m) is none
+    })
+
+    expect process.wait_for_exit(5s) == 0
+    expect logged() == ["refused list: the caller wasn't traced to a helper"]
+  })
+}
+
 test "a run whose log is missing an entry fails, though its helpers succeeded" {
   with_rules("helper a\nrun work", () => {
     process = start_command(run_line)
