@@ -7,7 +7,9 @@ import net
 import sim
 import tasks
 import unix
-import server/scenarios { CommandResult, main_host, read_file, run_command, start_command, wait }
+import server/scenarios {
+  CommandResult, main_host, read_file, run_command, start_command, wait, write_file,
+}
 import ./audit
 
 with scenarios
@@ -37,6 +39,87 @@ test "a mistake in the rules stops the run before any helper starts" {
     }
 
     expect Exec.calls.is_empty()
+  })
+}
+
+const essays_and_key: [Str] = ["papers/essays/ann.txt", "papers/answers/key.txt"]
+
+// Expects a run to report just these problems, to start nothing, and to leave the disk as it was.
+fn expect_stopped(problems: [Str]) {
+  before = disk_contents()
+  stderr = problems.map(problem => "gatekeeper: \"rules\", {problem}\n").join("")
+  expect run_command(run_line) == CommandResult { exit_code: 2, stderr }
+  expect Exec.calls.is_empty() and disk_contents() == before
+}
+
+// Each file's contents, and the names outside the papers folder.
+fn disk_contents() -> (Map<Text, List<u8>>, List<Text>) {
+  entries = main_host().run_function(() => io.walk(".", folder => folder != "papers"))
+  (main_host().edit_disk(disk => disk.files), entries.map(entry => entry.name))
+}
+
+fn write_earlier_results() {
+  write_file("results/marks/checker/words.txt", "ann 5")
+  write_file("results/access.log", "earlier\n")
+}
+
+test "a `read` line that gives no papers stops the run, and the results stay as they were" {
+  (pattern, question) = each(
+    ("essays", " Did you mean essays/?"),
+    ("ess*", " Did you mean ess*/?"),
+    ("esays/", ""),
+    ("resits/", ""),
+    ("resits", ""),
+    ("essays/*.TXT", ""),
+    ("essays/ # note", ""),
+    ("essays/ann.txt/", ""),
+  )
+
+  with_rules("helper checker\n  run work\n  read {pattern}", () => {
+    for paper in essays_and_key { write_file(paper, "") }
+    main_host().run_function(() => io.make_folders("papers/resits/empty"))
+    if each(false, true) { write_earlier_results() }
+    expect_stopped(["line 3: {pattern} gives checker no papers.{question}"])
+  })
+}
+
+test "every line that gives no papers is reported in order, and a good one excuses none" {
+  text = """
+    helper checker
+      run work
+      read essays/ # note
+      read essays/ann.txt
+      read essays/*.TXT
+
+    helper scorer
+      read essays/
+      read anwsers/key.txt
+      run work
+    """
+
+  with_rules(text, () => {
+    for paper in essays_and_key { write_file(paper, "") }
+    expect_stopped([
+      "line 3: essays/ # note gives checker no papers.",
+      "line 5: essays/*.TXT gives checker no papers.",
+      "line 9: anwsers/key.txt gives scorer no papers.",
+    ])
+  })
+}
+
+test "lines may overlap or be commented out, and a helper needs none" {
+  text =
+    "helper idle\nrun work\nhelper a\nrun work\nread essays/\nread essays/ann.txt\n# read resits/"
+  with_rules(text, () => {
+    for paper in essays_and_key { write_file(paper, "") }
+    expect run_command(run_line) == CommandResult { exit_code: 0 }
+    expect Exec.calls.size == 2
+  })
+}
+
+test "a mistake in the rules' form is reported alone" {
+  with_rules("helper a\nrun work\nread nothing\nraed key.txt", () => {
+    expect_stopped(["line 4: expected `helper`, `run` or `read`"])
   })
 }
 
