@@ -11,6 +11,7 @@ import server/scenarios {
   CommandResult, main_host, read_file, run_command, start_command, wait, write_file,
 }
 import ./audit
+import ./model { Items, Read, Tree }
 
 with scenarios
 
@@ -114,6 +115,38 @@ test "lines may overlap or be commented out, and a helper needs none" {
     for paper in essays_and_key { write_file(paper, "") }
     expect run_command(run_line) == CommandResult { exit_code: 0 }
     expect Exec.calls.size == 2
+  })
+}
+
+type Reads = List<Read> where it.size <= 2
+
+test "whatever the papers and the rules, helpers start only if every line is sound" (
+  items: Items,
+  first: Reads,
+  second: Reads,
+) {
+  tree = Tree.of(items)
+  var lines = List<Text>(), problems = List<Text>()
+  for (helper, reads) in [("first", first), ("second", second)] {
+    lines += ["helper {helper}", "run work"]
+    for line in reads {
+      lines.push("read {line.text()}")
+      problems += tree.problems(helper, line.text()).map(words => "line {lines.size}: {words}")
+    }
+  }
+
+  with_rules(lines.join("\n"), () => {
+    main_host().run_function(() => {
+      io.remove("papers/key.txt")
+      tree.make()
+    })
+
+    write_earlier_results()
+    if problems.is_empty() {
+      expect run_command(run_line) == CommandResult { exit_code: 0 } and Exec.calls.size == 2
+    } else {
+      expect_stopped(problems.map(problem => problem[..]))
+    }
   })
 }
 

@@ -1,3 +1,5 @@
+import ./model { Names, Read, fits, joined }
+
 const exam = """
   # Summer exam
   helper essay-checker
@@ -52,41 +54,11 @@ test "a mistake is reported with its line" {
   panic("the mistake was accepted")
 }
 
-// The pieces of a rules file, which are few so that patterns and paths often meet.
-table Name | text: Str {
-  a        | "a"
-  ab       | "ab"
-  ba       | "ba"
-  star     | "*"
-  a_star   | "a*"
-  star_a   | "*a"
-  a_star_a | "a*a"
-}
-
-type Names = List<Name> where 1 <= it.size <= 3
-data Read { names: Names, is_folder: Bool }
-
-fn joined(names: Names) -> Text { names.map(name => name.text).join("/") }
-
-// A model of a `read` line that works on its text, and tries each length for a star.
-fn fits(pattern: Str, path: Str) -> Bool {
-  if pattern == "" { return path == "" }
-  if pattern == "/" { return path.starts_with("/") }
-  if path != "" and pattern[0] == '*' and path[0] != '/' and fits(pattern, path[1..]) {
-    return true
-  }
-
-  if pattern[0] == '*' { return fits(pattern[1..], path) }
-  path != "" and pattern[0] == path[0] and fits(pattern[1..], path[1..])
-}
-
 test "each helper may read just what the lines below its own name give" (
   sections: List<List<Read>>,
   names: Names,
 ) {
-  lines = sections.map(reads => reads.map(line => {
-    joined(line.names) + if line.is_folder { "/" } else { "" }
-  }))
+  lines = sections.map(reads => reads.map(line => line.text()))
 
   var text = ""
   for at, patterns in lines {
