@@ -18,7 +18,7 @@ def checker():
 
 def main():
     write("papers/key.txt", "the key")
-    os.mkdir("papers/essays")
+    write("papers/essays/bo.txt", "an essay")
     with open("errors", "w") as errors:
         gatekeeper = start_gatekeeper({checker: "essays/"}, stderr=errors)
     try:

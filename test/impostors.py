@@ -41,6 +41,7 @@ def checker():
 
 def main():
     write("papers/key.txt", "the key")
+    write("papers/essays/ann.txt", "an essay")
     gatekeeper = start_gatekeeper({scorer: "key.txt", checker: "essays/"})
     try:
         assert list(pose_as_scorer()) == [STRANGER, STRANGER]

@@ -14,6 +14,7 @@ BRIEF_LINK = b"refused the file's permissions forbid it, or its path had a link 
 
 
 def checker():
+    write("started", "")
     for path in ["essays/ann.txt", "essays/late/ann.txt"]:
         replies = collections.Counter()
 
@@ -35,6 +36,7 @@ def main():
     rename = ctypes.CDLL(None).renameat2
     gatekeeper = start_gatekeeper({checker: "essays/"})
     try:
+        wait_for_file("started")  # A swap during the check of the rules could stop the run there.
         while gatekeeper.poll() is None:
             for name in [b"papers/essays/ann.txt", b"papers/essays/late"]:
                 assert rename(AT_FDCWD, name, AT_FDCWD, name + b".link", RENAME_EXCHANGE) == 0
