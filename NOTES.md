@@ -1,7 +1,7 @@
 # Notes
 
 ## Open questions
-- **Should a `read` line that gives nothing stop the run?** For now it doesn't. So `read essays`, without its slash, or a misspelled folder gives an empty list, and the run can succeed with nobody marked. A paper that `list` leaves out and reports doesn't fail the run either.
+None.
 
 ## Rules that must always hold
 1. A helper gets only the papers that my rules give it.
@@ -10,9 +10,11 @@
 4. Marks are saved whole or not at all. A helper that dies while sending leaves the earlier marks intact.
 5. A helper can't write over another helper's marks.
 6. Every grant and refusal is in the log, and nothing is handed over or saved before its grant is.
+7. No helper starts unless every `read` line gave a paper when it was checked.
+8. A run that the check stops leaves my marks and my log exactly as they were.
 
 ## Other rules that a user would notice
-- The rules are read once, at the start. A mistake in them stops the run before any helper starts.
+- The rules are read once, at the start. A mistake in their form stops the run before any helper starts, and is reported alone, ahead of the check.
 - If a helper can't be started, the run ends as it does at a signal, and exits with 2. It doesn't begin unless the hard limit on open files is at least 36, and 3 more for each helper.
 - The papers and results folders can't be inside one another, and only one run at a time can use a results folder. A new results folder is private to the author.
 - The socket is in the results folder, so a relative `--results` of over about 90 bytes stops the run. An absolute one works, though a helper that connects by itself may then need a shorter path.

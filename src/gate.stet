@@ -93,7 +93,7 @@ pub fn Gate.answer(self, take connection: net.Conn) {
     any Roster.identify(_, _) returned caller {
       caller.helper is some(helper)
         and any listing.papers_matching(folder, patterns) returned found {
-          identical(folder, @papers) and patterns == helper.patterns and body == list_body(found)
+          identical(folder, @papers) and patterns == helper.patterns() and body == list_body(found)
         }
     }
   }
@@ -225,7 +225,7 @@ fn Gate.serve(self, edit channel: Channel, visit: Visit) {
       channel.send_file(paper)
     }
     ("list", none) => {
-      found = listing.papers_matching(@papers, helper.patterns)
+      found = listing.papers_matching(@papers, helper.patterns())
       @grant(channel, visit)
       channel.send_body(list_body(found))
     }

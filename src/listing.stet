@@ -1,31 +1,45 @@
-// Finds the papers that some patterns give.
+// Finds the papers that some patterns give, and what's in the way of others.
 import io
-import ./paths { PaperPath, Pattern }
+import system
+import ./paths { PaperPath, Pattern, names_in }
 
-// Links and other odd files are listed too. A helper that asks for one is then refused, where
-// leaving it out would let a candidate go unmarked with nobody noticing. So a link that's in
-// place of a folder on the way to the papers is reported.
-pub fn papers_matching(papers: io.Folder, patterns: [Pattern]) -> List<PaperPath> {
+// Something in the papers folder that a list can't see into, or can't print.
+pub data Obstacle { path: Text, names: List<Text>, cause: Cause }
+
+pub type Cause = link | line_break(system.FileKind) | unreadable(io.Error)
+
+fn Obstacle.new(path: Str, take cause: Cause) -> Obstacle {
+  Obstacle { path, names: names_in(path), cause }
+}
+
+// The folders that couldn't be read come first among the obstacles.
+pub data Survey { papers: List<PaperPath> = [], obstacles: List<Obstacle> = [] }
+
+// Links and other odd files count as papers too. A helper that asks for one is then refused, where
+// leaving it out would let a candidate go unmarked with nobody noticing.
+pub fn survey(papers: io.Folder, patterns: [Pattern]) -> Survey {
   claim if succeeds {
-    every path in result { patterns.any(pattern => pattern.matches(path)) }
+    every path in result.papers { patterns.any(pattern => pattern.matches(path)) }
   }
 
-  entries = papers.walk(enter: name => {
-    PaperPath.parse(name) is some(folder) and could_hold_papers(folder, patterns)
-  })
+  var found = Survey {}
+  entries = papers.walk(
+    enter: name => PaperPath.parse(name) is some(folder) and could_hold_papers(folder, patterns),
+    on_failure: (name, e) => found.obstacles.push(Obstacle(name, :unreadable(e))),
+  )
 
-  var found = List<PaperPath>()
   for entry in entries {
     path = PaperPath.parse(entry.name) else {
-      Log.line("gatekeeper: {entry.name} can't be listed, since its name has a line break")
+      found.obstacles.push(Obstacle(entry.name, :line_break(entry.stat.kind)))
       continue
     }
 
-    is_given = patterns.any(pattern => pattern.matches(path))
-    if is_given {
-      if entry.stat.kind is not :folder { found.push(path) }
-    } else if entry.stat.kind is :link and could_hold_papers(path, patterns) {
-      Log.line("gatekeeper: {entry.name} is a symbolic link, so no papers below it are listed")
+    if entry.stat.kind is :link and could_hold_papers(path, patterns) {
+      found.obstacles.push(Obstacle(entry.name, :link))
+    }
+
+    if entry.stat.kind is not :folder and patterns.any(pattern => pattern.matches(path)) {
+      found.papers.push(path)
     }
   }
 
@@ -33,5 +47,27 @@ pub fn papers_matching(papers: io.Folder, patterns: [Pattern]) -> List<PaperPath
 }
 
 fn could_hold_papers(folder: PaperPath, patterns: [Pattern]) -> Bool {
-  patterns.any(pattern => pattern.reaches_into(folder))
+  patterns.any(pattern => pattern.reaches_into(folder.names))
+}
+
+// The answer to `list`. What it has to leave out is reported.
+pub fn papers_matching(papers: io.Folder, patterns: [Pattern]) -> List<PaperPath> {
+  claim if succeeds {
+    every path in result { patterns.any(pattern => pattern.matches(path)) }
+  }
+
+  found = survey(papers, patterns)
+  for obstacle in found.obstacles {
+    match obstacle.cause {
+      :unreadable(e) => fail e
+      :line_break(_) => {
+        Log.line("gatekeeper: {obstacle.path} can't be listed, since its name has a line break")
+      }
+      :link => if not patterns.any(pattern => pattern.fits(obstacle.names)) {
+        Log.line("gatekeeper: {obstacle.path} is a symbolic link, so no papers below it are listed")
+      }
+    }
+  }
+
+  found.papers
 }

@@ -38,7 +38,14 @@ fn run(options: Run) -> u8 {
       options.papers.path(),
       options.results.path(),
     ) catch e {
-      return io.report(2, "gatekeeper: {e}")
+      match e {
+        session.Problems(problems) => for message in problems.messages {
+          Log.line("gatekeeper: {message}")
+        }
+        else => Log.line("gatekeeper: {e}")
+      }
+
+      return u8(2)
     }
 
     if has_succeeded { 0 } else { 1 }

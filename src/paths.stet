@@ -6,7 +6,7 @@ pub type PaperPath { pub readonly text: Text, pub readonly names: List<Text> }
   claim @names == names_in(@text)
   claim every name in @names { name != "" and name != "." and name != ".." }
 
-fn names_in(text: Str) -> List<Text> { text.split('/').map(name => copy name) }
+pub fn names_in(text: Str) -> List<Text> { text.split('/').map(name => copy name) }
 
 // Whether this can be the name of a file. A line break couldn't be sent in a request.
 pub fn is_plain_name(name: Str) -> Bool {
@@ -52,7 +52,7 @@ fn NamePattern.matches(self, name: Str) -> Bool {
 }
 
 // What one `read` line gives. With `is_folder`, that's all the files below the folders it names.
-pub type Pattern { names: List<NamePattern>, is_folder: Bool }
+pub type Pattern { pub readonly text: Text, names: List<NamePattern>, is_folder: Bool }
 
 pub table PatternError | message: Str {
   not_plain            | "write a path below the papers folder, with no empty, . or .. part"
@@ -61,7 +61,12 @@ pub table PatternError | message: Str {
 
 pub fn Pattern.parse(text: Str) -> Pattern {
   path = PaperPath.parse(text.trim_suffix("/")) else fail PatternError.not_plain
-  Pattern { names: path.names.map(name => parse_name(name)), is_folder: text.ends_with("/") }
+  Pattern { text, names: path.names.map(name => parse_name(name)), is_folder: text.ends_with("/") }
+}
+
+// The same pattern, with a slash at its end.
+pub fn Pattern.as_folder(self) -> Pattern {
+  Pattern { text: "{@text.trim_suffix("/")}/", names: @names, is_folder: true }
 }
 
 fn parse_name(name: Str) -> NamePattern {
@@ -86,24 +91,24 @@ pub fn Pattern.matches(self, path: PaperPath) -> Bool {
     == ((if @is_folder { path.names.size > @names.size } else { path.names.size == @names.size })
       and every at in 0..@names.size { @names[at].gives(path.names[at]) })
 
-  has_depth = if @is_folder {
-    path.names.size > @names.size
-  } else {
-    path.names.size == @names.size
-  }
-
-  has_depth and @agrees_with(path)
+  @fits(path.names)
 }
 
-// Whether a path that matches could be somewhere below this folder.
-pub fn Pattern.reaches_into(self, folder: PaperPath) -> Bool {
-  (@is_folder or folder.names.size < @names.size) and @agrees_with(folder)
+// Whether it would match a path that has these names, which may have line breaks.
+pub fn Pattern.fits(self, names: [Text]) -> Bool {
+  has_depth = if @is_folder { names.size > @names.size } else { names.size == @names.size }
+  has_depth and @agrees_with(names)
+}
+
+// Whether a path that matches could be somewhere below the folder that has these names.
+pub fn Pattern.reaches_into(self, folder: [Text]) -> Bool {
+  (@is_folder or folder.size < @names.size) and @agrees_with(folder)
 }
 
 // Compares the names that both the pattern and the path have.
-fn Pattern.agrees_with(self, path: PaperPath) -> Bool {
-  for at in 0..min(@names.size, path.names.size) {
-    if not @names[at].matches(path.names[at]) { return false }
+fn Pattern.agrees_with(self, names: [Text]) -> Bool {
+  for at in 0..min(@names.size, names.size) {
+    if not @names[at].matches(names[at]) { return false }
   }
 
   true

@@ -13,17 +13,21 @@ fn is_helper_name(text: Str) -> Bool {
 // Linux can't pass a NUL byte to a program.
 pub type Command = Text where not it.has('\0')
 
+pub data ReadLine { number: Int, pattern: Pattern }
+
 pub type Helper {
   pub readonly name: HelperName,
   pub readonly command: Command,
-  pub readonly patterns: List<Pattern>,
+  pub readonly reads: List<ReadLine>,
 }
+
+pub fn Helper.patterns(self) -> List<Pattern> { @reads.map(line => line.pattern) }
 
 pub fn Helper.may_read(self, path: PaperPath) -> Bool {
   // Nothing is allowed unless one of this helper's own `read` lines gives it.
-  claim result == any pattern in @patterns { pattern.matches(path) }
+  claim result == any line in @reads { line.pattern.matches(path) }
 
-  @patterns.any(pattern => pattern.matches(path))
+  @reads.any(line => line.pattern.matches(path))
 }
 
 pub type Rules { pub readonly helpers: List<Helper> = [] }
@@ -89,17 +93,20 @@ fn parse_helper(heading: Line, body: [Line]) -> Helper {
   name = HelperName.of(heading.value)
     else fail heading.mistake("a helper's name can have only a to z, 0 to 9, - and _")
 
-  var command: Command? = none, patterns = List<Pattern>()
+  var command: Command? = none, reads = List<ReadLine>()
   for line in body {
     match line.keyword {
       "run" if command is none => {
         command = Command.of(line.value) else fail line.mistake("a command can't have a NUL byte")
       }
       "run" => fail line.mistake("{name} already has a `run` line")
-      "read" => patterns.push(Pattern.parse(line.value) catch e { fail line.mistake(e.message) })
+      "read" => {
+        pattern = Pattern.parse(line.value) catch e { fail line.mistake(e.message) }
+        reads.push(ReadLine { number: line.number, pattern })
+      }
       else => fail line.mistake("expected `helper`, `run` or `read`")
     }
   }
 
-  Helper { name, command: command else fail heading.mistake("{name} has no `run` line"), patterns }
+  Helper { name, command: command else fail heading.mistake("{name} has no `run` line"), reads }
 }

@@ -8,10 +8,11 @@ import system
 import tasks
 import unix
 import ./audit
+import ./check
 import ./gate { Gate }
 import ./kernel { Kernel }
 import ./launch { Launch }
-import ./rules { Rules }
+import ./rules { Mistake, Rules }
 
 // After the last helper ends, this is the time to finish the requests that it left behind.
 const last_call = 200ms
@@ -27,6 +28,9 @@ const own_files = 32
 
 // Even where files are plentiful, each request takes memory.
 const max_requests = 8192
+
+// The check of the `read` lines has stopped the run.
+pub data Problems { messages: List<LogLine> }
 
 // Returns whether every helper succeeded, and every entry was logged.
 pub fn run(rules_file: Path, papers_folder: Path, results: Path) -> Bool {
@@ -55,6 +59,15 @@ pub fn run(rules_file: Path, papers_folder: Path, results: Path) -> Bool {
     fail error.other("the papers and the results need separate folders, neither inside the other")
   }
 
+  problems = check.find_problems(exam.helpers, papers)
+  if not problems.is_empty() {
+    fail Problems { messages: problems.map(problem => describe(rules_file, problem)) }
+  }
+
+  launch_and_serve(exam, papers, results)
+}
+
+fn launch_and_serve(exam: Rules, take papers: io.Folder, results: Path) -> Bool {
   io.make_private_folders(results)
   _lock = io.lock("{results}/", 0s) catch io.Error { reason: :busy, .. } {
     fail error.other("another gatekeeper is using {results}")
@@ -144,8 +157,12 @@ fn next_waiting(listener: net.Conn) -> tasks.Next<net.Conn> {
 
 fn load_rules(file: Path) -> Rules {
   Rules.parse(io.read_text(file)) catch rules.Mistake(mistake) {
-    fail error.other("{file}, line {mistake.line_number}: {system.unquoted_line(mistake.message)}")
+    fail error.other(describe(file, mistake))
   }
+}
+
+fn describe(file: Path, mistake: Mistake) -> LogLine {
+  "{file}, line {mistake.line_number}: {system.unquoted_line(mistake.message)}"
 }
 
 // A kernel that can't confirm a caller would have every helper refused, so this says why instead.

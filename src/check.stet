@@ -1,0 +1,45 @@
+// Tries each `read` line on the papers folder, before any helper starts.
+import io
+import ./listing { Survey }
+import ./paths { Pattern }
+import ./rules { Helper, Mistake }
+
+// Returns all the problems, in the order of their lines.
+pub fn find_problems(helpers: [Helper], papers: io.Folder) -> List<Mistake> {
+  // One walk serves all the lines, since many may read the same large folder.
+  patterns = helpers.flat_map(helper => helper.patterns())
+  found = listing.survey(papers, patterns)
+  with_slashes =
+    survey_with_slashes(papers, patterns.filter(pattern => not has_paper(found, pattern)))
+
+  var problems = List<Mistake>()
+  for helper in helpers {
+    for line in helper.reads {
+      if not has_paper(found, line.pattern) {
+        message = no_papers(helper, line.pattern, with_slashes)
+        problems.push(Mistake { line_number: line.number, message })
+      }
+    }
+  }
+
+  problems
+}
+
+fn has_paper(found: Survey, pattern: Pattern) -> Bool {
+  found.papers.any(path => pattern.matches(path))
+}
+
+fn survey_with_slashes(papers: io.Folder, patterns: [Pattern]) -> Survey {
+  listing.survey(papers, patterns.map(pattern => pattern.as_folder()))
+}
+
+fn no_papers(helper: Helper, pattern: Pattern, with_slashes: Survey) -> Text {
+  folder = pattern.as_folder()
+  question = if folder != pattern and has_paper(with_slashes, folder) {
+    " Did you mean {folder.text}?"
+  } else {
+    ""
+  }
+
+  "{pattern.text} gives {helper.name} no papers.{question}"
+}
