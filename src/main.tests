@@ -118,6 +118,59 @@ test "lines may overlap or be commented out, and a helper needs none" {
   })
 }
 
+const by_candidate = "helper checker\nrun work\nread scripts/*/q1.txt"
+
+fn make_link(target: Path, place: Path) {
+  main_host().run_function(() => file_details.make_symlink(target, place))
+}
+
+fn shut_folder(folder: Path) {
+  main_host().run_function(() => file_details.chmod(folder, 0o100))
+}
+
+test "a link in place of a candidate's folder stops the run, wherever it leads" {
+  with_rules(by_candidate, () => {
+    for paper in ["papers/scripts/ann/q1.txt", "late/bob/q1.txt"] { write_file(paper, "") }
+    make_link(each("../../late/bob", "ann", "../key.txt", "nowhere"), "papers/scripts/bob")
+    write_earlier_results()
+    expect_stopped(["line 3: scripts/bob is a symbolic link, so checker gets no papers below it."])
+  })
+}
+
+test "a line break in the name of a paper or of its folder stops the run" {
+  (paper, shown) = each(
+    ("scripts/bob/q\n1.txt", `scripts/bob/q\n1.txt`),
+    ("scripts/b\nob/q1.txt", `scripts/b\nob`),
+  )
+
+  with_rules("helper checker\nrun work\nread scripts/*/q*.txt", () => {
+    for path in ["scripts/ann/q1.txt", paper] { write_file("papers/{path}", "") }
+    expect_stopped(["line 3: {shown} has a line break in its name, so it's hidden from checker."])
+  })
+}
+
+test "a folder that can't be listed stops the run" {
+  with_rules(by_candidate, () => {
+    for name in ["ann", "bob"] { write_file("papers/scripts/{name}/q1.txt", "") }
+    shut_folder("papers/scripts/bob")
+    expect_stopped(["line 3: scripts/bob can't be listed for checker: access is denied."])
+  })
+}
+
+test "what no line reaches doesn't matter, and nor does a link that the line itself gives" {
+  with_rules("{by_candidate}\nread scripts/ann/\nread latest", () => {
+    for path in ["scripts/ann/q1.txt", "scripts/to\ndo", "scripts/bob/old/q1.txt", "a\nb/q1.txt"] {
+      write_file("papers/{path}", "")
+    }
+
+    make_link("../bob", "papers/scripts/ann/partner")
+    make_link("../ann", "papers/scripts/bob/partner")
+    make_link("scripts", "papers/latest")
+    shut_folder("papers/scripts/bob/old")
+    expect run_command(run_line) == CommandResult { exit_code: 0 }
+  })
+}
+
 type Reads = List<Read> where it.size <= 2
 
 test "whatever the papers and the rules, helpers start only if every line is sound" (
