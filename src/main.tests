@@ -197,6 +197,7 @@ test "whatever the papers and the rules, helpers start only if every line is sou
     write_earlier_results()
     if problems.is_empty() {
       expect run_command(run_line) == CommandResult { exit_code: 0 } and Exec.calls.size == 2
+      expect (first + second).all(line => tree.can_list_all(line.text()))
     } else {
       expect_stopped(problems.map(problem => problem[..]))
     }

@@ -38,12 +38,14 @@ pub table Kind | is_listed: Bool {
   file         | true
   link         | true
   folder       | false
+  shut_folder  | false
 }
 
 table FileName | text: Str {
   a            | "a"
   ab           | "ab"
   ba           | "ba"
+  broken       | "a\na"
 }
 
 type FileNames = List<FileName> where 1 <= it.size <= 3
@@ -68,25 +70,79 @@ pub fn Tree.of(items: [Item]) -> Tree {
 }
 
 pub fn Tree.make(self) {
-  papers: Path = "papers"
   for path, kind in @kinds {
-    place = papers.inside(path) else panic("the path is plain")
+    place = place_of(path)
     match kind {
       :file => io.save(place, "")
       :link => file_details.make_symlink("/here/rules", place)
-      :folder => io.make_folders(place)
+      :folder | :shut_folder => io.make_folders(place)
     }
+  }
+
+  for path in @kinds.keys().reversed() {
+    if @kinds[path] is :shut_folder { file_details.chmod(place_of(path), 0o100) }
   }
 }
 
+fn place_of(path: Str) -> Path {
+  papers: Path = "papers"
+  papers.inside(path) else panic("the path is plain")
+}
+
+// Whether no folder above it is shut, or has a line break in its name.
+fn Tree.is_in_view(self, path: Str) -> Bool {
+  @kinds.all((above, kind) => {
+    not path.starts_with("{above}/") or (kind is :folder and not above.has('\n'))
+  })
+}
+
+fn Tree.can_list(self, path: Str) -> Bool { @is_in_view(path) and not path.has('\n') }
+
+// All the papers that fit the line, even those that a list couldn't show.
+fn Tree.papers_for(self, pattern: Str) -> List<Text> {
+  @kinds.keys().filter(path => @kinds[path].is_listed and fits(pattern, path))
+}
+
+pub fn Tree.can_list_all(self, pattern: Str) -> Bool {
+  @papers_for(pattern).all(path => @can_list(path))
+}
+
 fn Tree.gives_papers(self, pattern: Str) -> Bool {
-  @kinds.any((path, kind) => kind.is_listed and fits(pattern, path))
+  @papers_for(pattern).any(path => @can_list(path))
+}
+
+fn could_hold_papers(pattern: Str, folder: Str) -> Bool {
+  for at, byte in pattern.bytes {
+    if byte == '/' and fits(pattern[..at], folder) { return true }
+  }
+
+  pattern.ends_with("/") and fits(pattern, folder)
 }
 
 // What the author should be told about one `read` line.
 pub fn Tree.problems(self, helper: Str, pattern: Str) -> List<Text> {
-  if @gives_papers(pattern) { return [] }
-  has_question = not pattern.ends_with("/") and @gives_papers("{pattern}/")
-  question = if has_question { " Did you mean {pattern}/?" } else { "" }
-  ["{pattern} gives {helper} no papers.{question}"]
+  var problems = List<Text>()
+  for path in @kinds.keys().sorted().filter(path => @is_in_view(path)) {
+    kind = @kinds[path]
+    is_paper = kind.is_listed and fits(pattern, path)
+    is_on_the_way = kind is not :file and could_hold_papers(pattern, path)
+    if path.has('\n') {
+      if is_paper or is_on_the_way {
+        shown = path.replace("\n", `\n`)
+        problems.push("{shown} has a line break in its name, so it's hidden from {helper}.")
+      }
+    } else if is_on_the_way and kind is :link and not is_paper {
+      problems.push("{path} is a symbolic link, so {helper} gets no papers below it.")
+    } else if is_on_the_way and kind is :shut_folder {
+      problems.push("{path} can't be listed for {helper}: access is denied.")
+    }
+  }
+
+  if not @gives_papers(pattern) {
+    has_question = not pattern.ends_with("/") and @gives_papers("{pattern}/")
+    question = if has_question { " Did you mean {pattern}/?" } else { "" }
+    problems.push("{pattern} gives {helper} no papers.{question}")
+  }
+
+  problems
 }
