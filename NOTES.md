@@ -10,7 +10,7 @@ None.
 4. Marks are saved whole or not at all. A helper that dies while sending leaves the earlier marks intact.
 5. A helper can't write over another helper's marks.
 6. Every grant and refusal is in the log, and nothing is handed over or saved before its grant is.
-7. No helper starts unless every `read` line gave a paper when it was checked.
+7. No helper starts unless every `read` line gave a paper, and had none hidden from it, when it was checked.
 8. A run that the check stops leaves my marks and my log exactly as they were.
 
 ## Other rules that a user would notice

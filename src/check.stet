@@ -1,6 +1,6 @@
 // Tries each `read` line on the papers folder, before any helper starts.
 import io
-import ./listing { Survey }
+import ./listing { Obstacle, Survey }
 import ./paths { Pattern }
 import ./rules { Helper, Mistake }
 
@@ -15,6 +15,11 @@ pub fn find_problems(helpers: [Helper], papers: io.Folder) -> List<Mistake> {
   var problems = List<Mistake>()
   for helper in helpers {
     for line in helper.reads {
+      in_the_way = found.obstacles.filter(obstacle => obstacle.hides_papers_from(line.pattern))
+      for obstacle in in_the_way.sorted_by(obstacle => obstacle.path[..]) {
+        problems.push(Mistake { line_number: line.number, message: hidden(helper, obstacle) })
+      }
+
       if not has_paper(found, line.pattern) {
         message = no_papers(helper, line.pattern, with_slashes)
         problems.push(Mistake { line_number: line.number, message })
@@ -23,6 +28,15 @@ pub fn find_problems(helpers: [Helper], papers: io.Folder) -> List<Mistake> {
   }
 
   problems
+}
+
+fn hidden(helper: Helper, obstacle: Obstacle) -> Text {
+  path = obstacle.path
+  match obstacle.cause {
+    :link => "{path} is a symbolic link, so {helper.name} gets no papers below it."
+    :line_break(_) => "{path} has a line break in its name, so it's hidden from {helper.name}."
+    :unreadable(e) => "{path} can't be listed for {helper.name}: {e.reason}."
+  }
 }
 
 fn has_paper(found: Survey, pattern: Pattern) -> Bool {

@@ -12,6 +12,19 @@ fn Obstacle.new(path: Str, take cause: Cause) -> Obstacle {
   Obstacle { path, names: names_in(path), cause }
 }
 
+// Whether it could hide papers from this line, taken by itself. A link that the line gives is
+// listed, so it hides none.
+pub fn Obstacle.hides_papers_from(self, pattern: Pattern) -> Bool {
+  is_given = pattern.fits(@names)
+  is_on_the_way = pattern.reaches_into(@names)
+  match @cause {
+    :link => is_on_the_way and not is_given
+    :unreadable(_) | :line_break(:folder) => is_on_the_way
+    :line_break(:link) => is_on_the_way or is_given
+    :line_break(_) => is_given
+  }
+}
+
 // The folders that couldn't be read come first among the obstacles.
 pub data Survey { papers: List<PaperPath> = [], obstacles: List<Obstacle> = [] }
 

@@ -139,8 +139,8 @@ test "a link in place of a candidate's folder stops the run, wherever it leads" 
 
 test "a line break in the name of a paper or of its folder stops the run" {
   (paper, shown) = each(
-    ("scripts/bob/q\n1.txt", `scripts/bob/q\n1.txt`),
-    ("scripts/b\nob/q1.txt", `scripts/b\nob`),
+    ("scripts/bob/q\n1.txt", `scripts/bob/q\x0a1.txt`),
+    ("scripts/b\nob/q1.txt", `scripts/b\x0aob`),
   )
 
   with_rules("helper checker\nrun work\nread scripts/*/q*.txt", () => {

@@ -128,7 +128,7 @@ pub fn Tree.problems(self, helper: Str, pattern: Str) -> List<Text> {
     is_on_the_way = kind is not :file and could_hold_papers(pattern, path)
     if path.has('\n') {
       if is_paper or is_on_the_way {
-        shown = path.replace("\n", `\n`)
+        shown = path.replace("\n", `\x0a`)
         problems.push("{shown} has a line break in its name, so it's hidden from {helper}.")
       }
     } else if is_on_the_way and kind is :link and not is_paper {
