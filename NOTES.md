@@ -12,6 +12,7 @@ None.
 6. Every grant and refusal is in the log, and nothing is handed over or saved before its grant is.
 7. No helper starts unless every `read` line gave a paper, and had none hidden from it, when it was checked.
 8. A run that the check stops leaves my marks and my log exactly as they were.
+9. A run in which `list` left out a link or a name that hid a helper's papers never exits with 0.
 
 ## Other rules that a user would notice
 - The rules are read once, at the start. A mistake in their form stops the run before any helper starts, and is reported alone, ahead of the check.
@@ -32,7 +33,9 @@ None.
 - A request's line has to come within a minute, and can have 64 KB. Papers and marks have no limit on size or time.
 - A paper that's forbidden gets the same refusal whether or not it exists.
 - A paper or a file of marks that changes while it's being sent isn't accepted. Nor is one whose size is misreported, as in /proc.
-- `list` includes links and other odd files that the rules match, so that asking for one shows the mistake. It leaves out a name with a line break, and whatever is behind a link that's in place of a folder, and reports each on the gatekeeper's standard error.
+- `list` includes links and other odd files that the rules match, so that asking for one shows the mistake. It leaves out a name with a line break, and whatever is behind a link that's in place of a folder, and reports each on the gatekeeper's standard error. A name that no line reaches is reported too, but doesn't fail the run.
+- A link or a name that turns up during the run fails it only if a `list` meets it, even if it's gone again by the end. Each of the helper's lines counts by itself, as in the check, so a link that one line gives still fails the run if it hides another's papers.
+- A folder that stops being listable during the run fails the `list`, and the helper decides whether it can go on.
 - If the disk fails at the last step of a save, the helper and the log are told `failed`, though the new marks may be there, whole.
 - A name for marks can't have a slash, or begin with a dot.
 - While nobody reads the gatekeeper's standard error, as in a pager, a refusal holds up every request.

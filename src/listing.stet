@@ -63,7 +63,20 @@ fn could_hold_papers(folder: PaperPath, patterns: [Pattern]) -> Bool {
   patterns.any(pattern => pattern.reaches_into(folder.names))
 }
 
-// The answer to `list`. What it has to leave out is reported.
+shared port Hiding = Paths { add, all }
+
+default Hiding = Paths {}
+
+type Paths { paths: Set<Text> = Set() }
+
+fn Paths.add(edit self, path: Str) { @paths.add(path) }
+
+fn Paths.all(self) -> List<Text> { @paths.keys() }
+
+// The links and names that have hidden papers from a list, at any time in this run.
+pub fn paths_that_hid_papers() -> List<Text> { Hiding.all() }
+
+// The answer to `list`. What it has to leave out is reported, and remembered if that hides papers.
 pub fn papers_matching(papers: io.Folder, patterns: [Pattern]) -> List<PaperPath> {
   claim if succeeds {
     every path in result { patterns.any(pattern => pattern.matches(path)) }
@@ -80,6 +93,8 @@ pub fn papers_matching(papers: io.Folder, patterns: [Pattern]) -> List<PaperPath
         Log.line("gatekeeper: {obstacle.path} is a symbolic link, so no papers below it are listed")
       }
     }
+
+    if patterns.any(pattern => obstacle.hides_papers_from(pattern)) { Hiding.add(obstacle.path) }
   }
 
   found.papers

@@ -26,17 +26,33 @@ test "skipping folders never loses a paper that a pattern gives" {
 test "a link is listed, but not what's behind it" {
   file_details.make_symlink("../a", "papers/ab/link")
   expect listed("ab/") == ["ab/a", "ab/link"]
+  expect paths_that_hid_papers().is_empty()
 }
 
 test "a name with a line break is reported, and can't add a line to the list" {
   Fs.write_file("papers/ab/x\nb", "")
   expect listed("ab/") == ["ab/a"] and Log.lines.size == 1
+  expect paths_that_hid_papers() == ["ab/x\nb"]
+}
+
+test "a name with a line break that no line reaches is reported, but hides nothing" {
+  Fs.write_file("papers/x\nb", "")
+  expect listed("ab/") == ["ab/a"] and Log.lines.size == 1
+  expect paths_that_hid_papers().is_empty()
 }
 
 test "a link in place of a candidate's folder is reported, since it hides their papers" {
   file_details.make_symlink("../ab", "papers/a/cy")
   expect listed("a/*/a") == ["a/a/a", "a/b/a"]
   expect Log.lines.size == 1 and Log.lines[0].contains("a/cy")
+}
+
+test "a link that hid papers is remembered, even once it's gone" {
+  file_details.make_symlink("../ab", "papers/a/cy")
+  _ = listed("a/*/a")
+  io.remove("papers/a/cy")
+  _ = listed("a/*/a")
+  expect paths_that_hid_papers() == ["a/cy"]
 }
 
 test "a paper that's given is listed, or else the link that hides it is listed or reported" {
@@ -52,6 +68,7 @@ test "a paper that's given is listed, or else the link that hides it is listed o
   for name in all_papers {
     if PaperPath.parse(name) is some(path) and pattern.matches(path) and not found.has(name) {
       expect name.starts_with("{link}/") and is_shown
+      expect found.has(link) or paths_that_hid_papers() == [link]
     }
   }
 }

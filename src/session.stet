@@ -12,6 +12,7 @@ import ./check
 import ./gate { Gate }
 import ./kernel { Kernel }
 import ./launch { Launch }
+import ./listing
 import ./rules { Mistake, Rules }
 
 // After the last helper ends, this is the time to finish the requests that it left behind.
@@ -32,7 +33,8 @@ const max_requests = 8192
 // The check of the `read` lines has stopped the run.
 pub data Problems { messages: List<LogLine> }
 
-// Returns whether every helper succeeded, and every entry was logged.
+// Returns whether every helper succeeded, every entry was logged, and no list had papers hidden
+// from it.
 pub fn run(rules_file: Path, papers_folder: Path, results: Path) -> Bool {
   // The gate serves the author's papers folder, to the helpers in the author's rules.
   claim before serve(gate, _, _) {
@@ -103,7 +105,12 @@ fn launch_and_serve(exam: Rules, take papers: io.Folder, results: Path) -> Bool 
     Log.line("gatekeeper: the log is missing {lost} of its entries")
   }
 
-  has_succeeded and lost == 0
+  hiding = listing.paths_that_hid_papers()
+  for path in hiding {
+    Log.line("gatekeeper: the run failed, since {path} hid papers from a list")
+  }
+
+  has_succeeded and lost == 0 and hiding.is_empty()
 }
 
 // Answers callers until it's canceled, and then refuses those that were still waiting.

@@ -27,6 +27,7 @@ END
 
 try_run 'sh first.sh' 'scripts/*/q1.txt' 1 'scripts/ann/q1.txt\nsaved\n'
 grep -q 'scripts/bob is a symbolic link, so no papers below it are listed' errors
+test "$(tail -n 1 errors)" = 'gatekeeper: the run failed, since scripts/bob hid papers from a list'
 
 cp -a results earlier
 try_run 'echo started; : > m.txt; "$GATEKEEPER" marks m.txt m.txt' 'scripts/*/q1.txt' 2 ''
