@@ -9,8 +9,8 @@ pub fn find_problems(helpers: [Helper], papers: io.Folder) -> List<Mistake> {
   // One walk serves all the lines, since many may read the same large folder.
   patterns = helpers.flat_map(helper => helper.patterns())
   found = listing.survey(papers, patterns)
-  with_slashes =
-    survey_with_slashes(papers, patterns.filter(pattern => not has_paper(found, pattern)))
+  empty = patterns.filter(pattern => not has_paper(found, pattern))
+  with_slashes = listing.survey(papers, empty.map(pattern => pattern.as_folder()))
 
   var problems = List<Mistake>()
   for helper in helpers {
@@ -20,7 +20,7 @@ pub fn find_problems(helpers: [Helper], papers: io.Folder) -> List<Mistake> {
         problems.push(Mistake { line_number: line.number, message: hidden(helper, obstacle) })
       }
 
-      if not has_paper(found, line.pattern) {
+      if empty.has(line.pattern) {
         message = no_papers(helper, line.pattern, with_slashes)
         problems.push(Mistake { line_number: line.number, message })
       }
@@ -41,10 +41,6 @@ fn hidden(helper: Helper, obstacle: Obstacle) -> Text {
 
 fn has_paper(found: Survey, pattern: Pattern) -> Bool {
   found.papers.any(path => pattern.matches(path))
-}
-
-fn survey_with_slashes(papers: io.Folder, patterns: [Pattern]) -> Survey {
-  listing.survey(papers, patterns.map(pattern => pattern.as_folder()))
 }
 
 fn no_papers(helper: Helper, pattern: Pattern, with_slashes: Survey) -> Text {
