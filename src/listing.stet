@@ -25,6 +25,11 @@ pub fn Obstacle.hides_papers_from(self, pattern: Pattern) -> Bool {
   }
 }
 
+// A folder that can't be read fails just the list, so its helper knows.
+fn Obstacle.fails_the_run(self, patterns: [Pattern]) -> Bool {
+  @cause is not :unreadable(_) and patterns.any(pattern => @hides_papers_from(pattern))
+}
+
 // The folders that couldn't be read come first among the obstacles.
 pub data Survey { papers: List<PaperPath> = [], obstacles: List<Obstacle> = [] }
 
@@ -84,6 +89,10 @@ pub fn papers_matching(papers: io.Folder, patterns: [Pattern]) -> List<PaperPath
 
   found = survey(papers, patterns)
   for obstacle in found.obstacles {
+    if obstacle.fails_the_run(patterns) { Hiding.add(obstacle.path) }
+  }
+
+  for obstacle in found.obstacles {
     match obstacle.cause {
       :unreadable(e) => fail e
       :line_break(_) => {
@@ -93,8 +102,6 @@ pub fn papers_matching(papers: io.Folder, patterns: [Pattern]) -> List<PaperPath
         Log.line("gatekeeper: {obstacle.path} is a symbolic link, so no papers below it are listed")
       }
     }
-
-    if patterns.any(pattern => obstacle.hides_papers_from(pattern)) { Hiding.add(obstacle.path) }
   }
 
   found.papers

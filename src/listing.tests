@@ -76,5 +76,12 @@ test "a paper that's given is listed, or else the link that hides it is listed o
 test "a folder that can't be read fails the list, and doesn't shorten it" {
   file_details.chmod("papers/a/b", 0)
   expect listed("a/") fails io.Error { reason: :denied, .. }
-  expect listed("ab/") == ["ab/a"]
+  expect listed("ab/") == ["ab/a"] and paths_that_hid_papers().is_empty()
+}
+
+test "a link is remembered even by a list that fails" {
+  file_details.chmod("papers/a/b", 0)
+  file_details.make_symlink("../ab", "papers/a/cy")
+  expect listed("a/*/a") fails io.Error { reason: :denied, .. }
+  expect paths_that_hid_papers() == ["a/cy"]
 }
