@@ -1,7 +1,7 @@
 # Notes
 
 ## Open questions
-None.
+- **Should a folder that stops being listable during a run fail that run?** The ticket names only links and names there. For now the `list` fails, as it always has, so a helper that ignores the failure can still end a run with 0.
 
 ## Rules that must always hold
 1. A helper gets only the papers that my rules give it.
@@ -35,7 +35,7 @@ None.
 - A paper or a file of marks that changes while it's being sent isn't accepted. Nor is one whose size is misreported, as in /proc.
 - `list` includes links and other odd files that the rules match, so that asking for one shows the mistake. It leaves out a name with a line break, and whatever is behind a link that's in place of a folder, and reports each on the gatekeeper's standard error. A name that no line reaches is reported too, but doesn't fail the run.
 - A link or a name that turns up during the run fails it only if a `list` meets it, even if it's gone again by the end. Each of the helper's lines counts by itself, as in the check, so a link that one line gives still fails the run if it hides another's papers.
-- A folder that stops being listable during the run fails the `list`, and the helper decides whether it can go on.
+- Within one line, the check reports what hides papers in the order of the paths, and then that the line gives none, if so. A line break in a path is shown as `\x0a`.
 - If the disk fails at the last step of a save, the helper and the log are told `failed`, though the new marks may be there, whole.
 - A name for marks can't have a slash, or begin with a dot.
 - While nobody reads the gatekeeper's standard error, as in a pager, a refusal holds up every request.

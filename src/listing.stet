@@ -74,12 +74,24 @@ default Hiding = Paths {}
 
 type Paths { paths: Set<Text> = Set() }
 
-fn Paths.add(edit self, path: Str) { @paths.add(path) }
+fn Paths.add(edit self, path: Str) {
+  claim @paths.has(path) and @paths.has_all(old @paths)
 
-fn Paths.all(self) -> List<Text> { @paths.keys() }
+  @paths.add(path)
+}
+
+fn Paths.all(self) -> List<Text> {
+  claim result.size == @paths.size
+
+  @paths.keys()
+}
 
 // The links and names that have hidden papers from a list, at any time in this run.
-pub fn paths_that_hid_papers() -> List<Text> { Hiding.all() }
+pub fn paths_that_hid_papers() -> List<Text> {
+  claim Hiding.all returned result
+
+  Hiding.all()
+}
 
 // The answer to `list`. What it has to leave out is reported, and remembered if that hides papers.
 pub fn papers_matching(papers: io.Folder, patterns: [Pattern]) -> List<PaperPath> {
@@ -87,8 +99,25 @@ pub fn papers_matching(papers: io.Folder, patterns: [Pattern]) -> List<PaperPath
     every path in result { patterns.any(pattern => pattern.matches(path)) }
   }
 
+  // It gives all that the walk found, and remembers whatever hid papers from any one of the lines.
+  claim if succeeds {
+    any survey(folder, walked) returned found {
+      identical(folder, papers)
+        and walked == patterns
+        and result == found.papers
+        and every obstacle in found.obstacles {
+          patterns.all(pattern => not obstacle.hides_papers_from(pattern))
+            or Hiding.add(obstacle.path) called
+        }
+    }
+  }
+
   found = survey(papers, patterns)
-  for obstacle in found.obstacles {
+  for at, obstacle in found.obstacles {
+    invariant every earlier in found.obstacles[..at] {
+      not earlier.fails_the_run(patterns) or Hiding.add(earlier.path) called
+    }
+
     if obstacle.fails_the_run(patterns) { Hiding.add(obstacle.path) }
   }
 

@@ -47,6 +47,16 @@ pub fn run(rules_file: Path, papers_folder: Path, results: Path) -> Bool {
       }
   }
 
+  // Nothing is started or written unless these helpers passed the check, in these papers.
+  claim before launch_and_serve(exam, papers, _) {
+    any check.find_problems(helpers, folder) returned problems {
+      problems.is_empty() and helpers == exam.helpers and identical(folder, papers)
+    }
+  }
+
+  claim never uses files except [files.read, launch_and_serve]
+  claim never uses programs except [launch_and_serve]
+
   // No helper starts on a kernel that can't confirm a caller.
   claim before launch.start_all(_, _) { Kernel.is_caller_alive returned true }
 
@@ -70,6 +80,15 @@ pub fn run(rules_file: Path, papers_folder: Path, results: Path) -> Bool {
 }
 
 fn launch_and_serve(exam: Rules, take papers: io.Folder, results: Path) -> Bool {
+  claim before launch.start_all(helpers, _) { helpers == exam.helpers }
+
+  // It succeeds only if no list had papers hidden from it, and no list comes after that's asked.
+  claim if succeeds and result {
+    any listing.paths_that_hid_papers() returned paths { paths.is_empty() }
+  }
+
+  claim before listing.papers_matching(_, _) { listing.paths_that_hid_papers never called }
+
   io.make_private_folders(results)
   _lock = io.lock("{results}/", 0s) catch io.Error { reason: :busy, .. } {
     fail error.other("another gatekeeper is using {results}")
