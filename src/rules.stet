@@ -21,7 +21,11 @@ pub type Helper {
   pub readonly reads: List<ReadLine>,
 }
 
-pub fn Helper.patterns(self) -> List<Pattern> { @reads.map(line => line.pattern) }
+pub fn Helper.patterns(self) -> List<Pattern> {
+  claim result.size == @reads.size and every at, line in @reads { result[at] == line.pattern }
+
+  @reads.map(line => line.pattern)
+}
 
 pub fn Helper.may_read(self, path: PaperPath) -> Bool {
   // Nothing is allowed unless one of this helper's own `read` lines gives it.

@@ -57,6 +57,13 @@ pub fn run(rules_file: Path, papers_folder: Path, results: Path) -> Bool {
   claim never uses files except [files.read, launch_and_serve]
   claim never uses programs except [launch_and_serve]
 
+  // It succeeds only if no list had papers hidden from it, and no list comes after that's asked.
+  claim if succeeds and result {
+    any listing.paths_that_hid_papers() returned paths { paths.is_empty() }
+  }
+
+  claim before listing.papers_matching(_, _) { listing.paths_that_hid_papers never called }
+
   // No helper starts on a kernel that can't confirm a caller.
   claim before launch.start_all(_, _) { Kernel.is_caller_alive returned true }
 
@@ -81,13 +88,6 @@ pub fn run(rules_file: Path, papers_folder: Path, results: Path) -> Bool {
 
 fn launch_and_serve(exam: Rules, take papers: io.Folder, results: Path) -> Bool {
   claim before launch.start_all(helpers, _) { helpers == exam.helpers }
-
-  // It succeeds only if no list had papers hidden from it, and no list comes after that's asked.
-  claim if succeeds and result {
-    any listing.paths_that_hid_papers() returned paths { paths.is_empty() }
-  }
-
-  claim before listing.papers_matching(_, _) { listing.paths_that_hid_papers never called }
 
   io.make_private_folders(results)
   _lock = io.lock("{results}/", 0s) catch io.Error { reason: :busy, .. } {
