@@ -1,7 +1,7 @@
 # Notes
 
 ## Open questions
-- **Should a folder that stops being listable during a run fail that run?** The ticket names only links and names there. For now the `list` fails, as it always has, so a helper that ignores the failure can still end a run with 0.
+None.
 
 ## Rules that must always hold
 1. A helper gets only the papers that my rules give it.
@@ -12,16 +12,21 @@
 6. Every grant and refusal is in the log, and nothing is handed over or saved before its grant is.
 7. No helper starts unless every `read` line gave a paper, and had none hidden from it, when it was checked.
 8. A run that the check stops leaves my marks and my log exactly as they were.
-9. A run in which `list` left out a link or a name that hid a helper's papers never exits with 0.
+9. A run in which a link, a name or a folder that can't be listed hid a helper's papers from `list` never exits with 0.
+10. What a helper gets as another's marks is exactly what that one saved in this run, and it gets them only if its own `after` line names that one.
+11. No helper starts before all those it names have succeeded, and none starts twice.
+12. A run exits with 0 only if every helper in the rules ran and succeeded.
 
 ## Other rules that a user would notice
-- The rules are read once, at the start. A mistake in their form stops the run before any helper starts, and is reported alone, ahead of the check.
-- If a helper can't be started, the run ends as it does at a signal, and exits with 2. It doesn't begin unless the hard limit on open files is at least 36, and 3 more for each helper.
+- The rules are read once, at the start. A mistake in their form stops the run before any helper starts, and is reported alone, ahead of the check. Mistakes within a line or a helper come first, then the first `after` line that names no helper, and then the first that's part of a circle.
+- If a helper can't be started, even one that has waited for others, the run ends as it does at a signal, and exits with 2. It doesn't begin unless the hard limit on open files is at least 36, and 3 more for each helper, whether or not it waits.
 - The papers and results folders can't be inside one another, and only one run at a time can use a results folder. A new results folder is private to the author.
 - The socket is in the results folder, so a relative `--results` of over about 90 bytes stops the run. An absolute one works, though a helper that connects by itself may then need a shorter path.
 - Helpers run in the author's working folder, with the author's output and variables, apart from those that begin with STET_, and with no input. When a helper ends, whatever it left running is killed.
 - At SIGINT, SIGTERM or SIGHUP, nothing more is granted, marks that are on their way may be dropped, and helpers have 3 seconds before they're killed. The gatekeeper has a minute to finish its log, unless there's a second Ctrl-C.
-- After the last helper ends, the requests that are under way have 200 ms to finish. However a run ends, each caller that's still waiting is refused and logged.
+- A helper's outcome is settled once it has ended, its lists have been made and the marks that it sent whole have been saved, however long that takes. A save that it handed to a process that outlives it isn't waited for once it stalls. If that's finished later, it's offered only to helpers that start after it.
+- Marks count only if their sender could be traced, by rule 2. So one that ends before the first reply may be refused as a stranger.
+- After the last helper's outcome is settled, other requests that are under way have 200 ms to finish. However a run ends, each caller that's still waiting is refused and logged.
 - Every symbolic link is refused, even one that stays inside the papers folder. So is a paper with a second hard link.
 - Marks that arrive whole replace those of the same name, even from an earlier run.
 - A refusal doesn't by itself fail the run. It's logged and printed, and the helper decides whether it can go on.
@@ -34,9 +39,10 @@
 - A paper that's forbidden gets the same refusal whether or not it exists.
 - A paper or a file of marks that changes while it's being sent isn't accepted. Nor is one whose size is misreported, as in /proc.
 - `list` includes links and other odd files that the rules match, so that asking for one shows the mistake. It leaves out a name with a line break, and whatever is behind a link that's in place of a folder, and reports each on the gatekeeper's standard error. A name that no line reaches is reported too, but doesn't fail the run.
-- A link or a name that turns up during the run fails it only if a `list` meets it, even if it's gone again by the end. Each of the helper's lines counts by itself, as in the check, so a link that one line gives still fails the run if it hides another's papers.
+- A link, a name or a folder that can't be listed, if it turns up during the run, fails it only if a `list` meets it, even if it's gone again by the end. Each of the helper's lines counts by itself, as in the check, so a link that one line gives still fails the run if it hides another's papers.
 - Within one line, the check reports what hides papers in the order of the paths, and then that the line gives none, if so. A line break in a path is shown as `\x0a`.
 - If the disk fails at the last step of a save, the helper and the log are told `failed`, though the new marks may be there, whole.
+- Marks count as changed if their bytes or their time of modification differ, and as replaced even by an exact copy. A new mode or a second hard link doesn't matter, so long as they can be read. Marks that are removed or replaced while they're being sent fail the request too.
 - A name for marks can't have a slash, or begin with a dot.
 - While nobody reads the gatekeeper's standard error, as in a pager, a refusal holds up every request.
 - If access.log is moved or removed during a run, a new one is begun.
