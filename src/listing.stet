@@ -25,9 +25,8 @@ pub fn Obstacle.hides_papers_from(self, pattern: Pattern) -> Bool {
   }
 }
 
-// A folder that can't be read fails just the list, so its helper knows.
 fn Obstacle.fails_the_run(self, patterns: [Pattern]) -> Bool {
-  @cause is not :unreadable(_) and patterns.any(pattern => @hides_papers_from(pattern))
+  patterns.any(pattern => @hides_papers_from(pattern))
 }
 
 // The folders that couldn't be read come first among the obstacles.
@@ -86,7 +85,7 @@ fn Paths.all(self) -> List<Text> {
   @paths.keys()
 }
 
-// The links and names that have hidden papers from a list, at any time in this run.
+// The links, names and folders that have hidden papers from a list, at any time in this run.
 pub fn paths_that_hid_papers() -> List<Text> {
   claim Hiding.all returned result
 
@@ -112,7 +111,12 @@ pub fn papers_matching(papers: io.Folder, patterns: [Pattern]) -> List<PaperPath
     }
   }
 
-  found = survey(papers, patterns)
+  // If the papers folder itself can't be listed, it hides every line's papers.
+  found = survey(papers, patterns) catch e {
+    if e.reason is not :canceled and not patterns.is_empty() { Hiding.add(papers.name) }
+    fail e
+  }
+
   for at, obstacle in found.obstacles {
     invariant every earlier in found.obstacles[..at] {
       not earlier.fails_the_run(patterns) or Hiding.add(earlier.path) called

@@ -76,12 +76,26 @@ test "a paper that's given is listed, or else the link that hides it is listed o
 test "a folder that can't be read fails the list, and doesn't shorten it" {
   file_details.chmod("papers/a/b", 0)
   expect listed("a/") fails io.Error { reason: :denied, .. }
+  expect listed("ab/") == ["ab/a"] and paths_that_hid_papers() == ["a/b"]
+}
+
+test "a folder that can't be read hides nothing from a line that doesn't reach it" {
+  file_details.chmod("papers/a/b", 0)
   expect listed("ab/") == ["ab/a"] and paths_that_hid_papers().is_empty()
+}
+
+test "the papers folder itself hides papers once it can't be read" {
+  papers = io.Folder.open_to_read("papers")
+  file_details.chmod("papers", 0o100)
+  expect papers_matching(papers, []) fails io.Error { reason: :denied, .. }
+  expect paths_that_hid_papers().is_empty()
+  expect papers_matching(papers, [Pattern.parse("b")]) fails io.Error { reason: :denied, .. }
+  expect paths_that_hid_papers() == ["papers"]
 }
 
 test "a link is remembered even by a list that fails" {
   file_details.chmod("papers/a/b", 0)
   file_details.make_symlink("../ab", "papers/a/cy")
   expect listed("a/*/a") fails io.Error { reason: :denied, .. }
-  expect paths_that_hid_papers() == ["a/cy"]
+  expect paths_that_hid_papers() == ["a/b", "a/cy"]
 }
