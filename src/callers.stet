@@ -1,5 +1,7 @@
 // Traces the caller on a socket to the helper that it belongs to.
 import net
+import semaphore
+import tasks
 import ./kernel { Kernel, ProcessId, status_of }
 import ./rules { Helper }
 
@@ -7,6 +9,37 @@ import ./rules { Helper }
 pub data Launched { root: ProcessId, helper: Helper }
 
 pub data Roster { gatekeeper_pid: Int, launched: List<Launched> = [] }
+
+// The roster so far, which grows while callers are being answered.
+pub shared port Enrolled = Enrollment { add, roster }
+
+pub type Enrollment { current: Frozen<Roster> }
+
+pub fn Enrollment.new(take roster: Roster) -> Enrollment {
+  Enrollment { current: Frozen.of(roster) }
+}
+
+fn Enrollment.add(edit self, take entry: Launched) {
+  claim @current.launched == old @current.launched + [entry]
+
+  @current.edit_value(roster => roster.launched.push(entry))
+}
+
+fn Enrollment.roster(self) -> Frozen<Roster> { @current }
+
+// A helper may call before it's on the roster. So a launch holds this until it is, and callers wait
+// for their turn.
+pub shared port Turn = semaphore.Semaphore
+
+// The roster, with every helper that had started when this was called. This works in a canceled
+// task too.
+pub fn latest_roster() -> Frozen<Roster> {
+  claim Enrolled.roster returned result
+
+  tasks.uncanceled(forever, () => semaphore.with_permit(Turn, () => Enrolled.roster())) catch _ {
+    panic("a wait that can't be canceled ends with a turn")
+  }
+}
 
 // `helper` is none for a stranger. `pid` is only for the log.
 pub type Caller { pub readonly pid: Int?, pub readonly helper: Helper? }

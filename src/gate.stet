@@ -20,7 +20,7 @@ const max_opens = 100
 
 // `papers` is held open, and follows no link at any step of a path. So there's no moment between a
 // check and the open at which one could be swapped in.
-pub data Gate { roster: Roster, papers: io.Folder, marks: io.Folder, log: Path }
+pub data Gate { papers: io.Folder, marks: io.Folder, log: Path }
 
 table Refusal     | message: Str {
   stranger        | "the caller wasn't traced to a helper"
@@ -116,7 +116,8 @@ pub fn Gate.answer(self, take connection: net.Conn) {
   // Each entry is for this caller and this request, and goes to this gate's log.
   claim Roster.identify.calls.size == 1
   claim before Roster.identify(roster, caller) {
-    roster == @roster and identical(caller, connection)
+    any callers.latest_roster() returned latest { roster == latest.value }
+      and identical(caller, connection)
   }
 
   claim before audit.record_grant(log, visit) { identical(log, @log) and is_this_visit(visit) }
@@ -171,7 +172,7 @@ pub fn Gate.answer(self, take connection: net.Conn) {
 
   var channel = Channel.new(connection)
   request = read_request(edit channel) catch e { return @refuse_unread(edit channel, e) }
-  visit = Visit { caller: @roster.identify(channel.connection), request }
+  visit = Visit { caller: callers.latest_roster().identify(channel.connection), request }
   @serve(edit channel, visit) catch e {
     match e {
       Refusal(refusal) => @turn_down(channel, visit, :refused, refusal.message)
@@ -192,7 +193,9 @@ fn read_request(edit channel: Channel) -> Text {
 pub fn Gate.turn_away(self, take connection: net.Conn) {
   claim is_logged_as(:refused, Broken.stopped.message)
   claim before audit.record(log, visit) {
-    identical(log, @log) and Roster.identify(@roster) returned visit.caller
+    identical(log, @log) and any callers.latest_roster() returned latest {
+      Roster.identify(latest.value) returned visit.caller
+    }
   }
 
   claim before Channel.send_line(_, _) { audit.record called }
@@ -205,7 +208,7 @@ pub fn Gate.turn_away(self, take connection: net.Conn) {
 // The request may have come just as the gatekeeper stopped, and then the log says what it was.
 fn Gate.refuse_unread(self, edit channel: Channel, broken: Broken) {
   request = channel.line_so_far() else ""
-  visit = Visit { caller: @roster.identify(channel.connection), request }
+  visit = Visit { caller: callers.latest_roster().identify(channel.connection), request }
   @turn_down(channel, visit, :refused, broken.message)
 }
 

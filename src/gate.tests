@@ -1,9 +1,10 @@
 import fake_net
 import json
+import semaphore
 import sim
 import sockets
 import system { FakeDisk, FakeLog }
-import ./callers { Launched }
+import ./callers { Enrolled, Enrollment, Launched }
 import ./kernel { Kernel, ProcessId, Status }
 import ./rules { Rules }
 
@@ -45,21 +46,34 @@ fn disk() -> FakeDisk {
 
 with Fs, Disk, FileInfo, FileControl = disk(),
   Kernel = FakeKernel {},
+  Enrolled = Enrollment(roster()),
+  callers.Turn = semaphore.Semaphore.new(1),
   audit.Turn = audit.one_at_a_time(),
   Log = FakeLog.new(),
   fake_net.Network = fake_net.new_fake_network(fake_net.no_faults),
   Net = fake_net.FakeNet {},
   Sockets = fake_net.FakeSockets {}
 
-fn new_gate() -> Gate {
-  helpers =
-    Rules.parse("helper essays\nrun x\nread essays/\nhelper scorer\nrun y\nread key.txt").helpers
-  launched = [Who.essays, Who.scorer].map(who => {
-    Launched { root: ProcessId { pid: who.pid, started: 1 }, helper: helpers[Int(who)] }
-  })
+const exam = """
+  helper essays
+    run x
+    read essays/
+  helper scorer
+    run y
+    read key.txt
+  """
 
+fn Who.launched(self) -> Launched {
+  rules = Rules.parse(exam) catch _ { panic("the rules are sound") }
+  Launched { root: ProcessId { pid: @pid, started: 1 }, helper: rules.helpers[Int(self)] }
+}
+
+fn roster() -> Roster {
+  Roster { gatekeeper_pid: 10, launched: [Who.essays.launched(), Who.scorer.launched()] }
+}
+
+fn new_gate() -> Gate {
   Gate {
-    roster: Roster { gatekeeper_pid: 10, launched },
     papers: io.Folder.open_to_read("papers"),
     marks: io.Folder.open_to_edit("marks"),
     log: "log",
@@ -120,6 +134,20 @@ test "an entry says when, who asked for what, what came of it and why" {
 test "a caller that /proc won't show gets nothing" {
   Kernel.status.answer_next(:unknown)
   expect ask(:scorer, "get key.txt\n") == refusal(:stranger)
+}
+
+test "a helper that calls while it's being launched isn't taken for a stranger" {
+  with Enrolled = Enrollment(Roster { gatekeeper_pid: 10 }) {
+    (reply, _) = tasks.all(
+      () => ask(:scorer, "get key.txt\n"),
+      () => semaphore.with_permit(callers.Turn, () => {
+        _ = tasks.sleep(1s)
+        Enrolled.add(Who.scorer.launched())
+      }),
+    )
+
+    expect reply == "ok\n7\nthe keyend\n"
+  }
 }
 
 test "a caller that says nothing is refused after a minute" {

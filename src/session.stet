@@ -3,11 +3,13 @@ import error
 import exec
 import io
 import net
+import semaphore
 import sockets
 import system
 import tasks
 import unix
 import ./audit
+import ./callers { Enrolled, Enrollment, Roster }
 import ./check
 import ./gate { Gate }
 import ./kernel { Kernel }
@@ -37,14 +39,14 @@ pub data Problems { messages: List<LogLine> }
 // from it.
 pub fn run(rules_file: Path, papers_folder: Path, results: Path) -> Bool {
   // The gate serves the author's papers folder, to the helpers in the author's rules.
-  claim before serve(gate, _, _) {
+  claim before serve(gate, _, _, _) {
     any io.Folder.open_to_read(path) returned papers {
       identical(path, papers_folder) and identical(papers, gate.papers)
     }
-      and any load_rules(file) returned exam {
-        identical(file, rules_file)
-          and every entry in gate.roster.launched { exam.helpers.has(entry.helper) }
-      }
+  }
+
+  claim before launch.start(helper, _) {
+    any load_rules(file) returned exam { identical(file, rules_file) and exam.helpers.has(helper) }
   }
 
   // Nothing is started or written unless these helpers passed the check, in these papers.
@@ -83,7 +85,10 @@ pub fn run(rules_file: Path, papers_folder: Path, results: Path) -> Bool {
     fail Problems { messages: problems.map(problem => describe(rules_file, problem)) }
   }
 
-  launch_and_serve(exam, papers, results)
+  with Enrolled = Enrollment(Roster { gatekeeper_pid: Process.pid() }),
+      callers.Turn = semaphore.Semaphore.new(1) {
+    launch_and_serve(exam, papers, results)
+  }
 }
 
 fn launch_and_serve(exam: Rules, take papers: io.Folder, results: Path) -> Bool {
@@ -100,11 +105,13 @@ fn launch_and_serve(exam: Rules, take papers: io.Folder, results: Path) -> Bool 
   listener = net.listen_at(socket)
 
   // Nothing is accepted until the roster is complete, so an early caller just waits.
-  Launch { roster, running, failure } = launch.start_all(exam.helpers, settings)
-  gate = Gate { roster, papers, marks, log: "{results}/access.log" }
+  Launch { running, failure } = launch.start_all(exam.helpers, settings)
+  gate = Gate { papers, marks, log: "{results}/access.log" }
+  room = room_for_requests(exam.helpers.size)
   has_succeeded = with audit.Turn = audit.one_at_a_time() {
     if failure is some(e) {
-      turn_away_waiting(gate, listener, socket)  // This is first, while they can still be traced.
+      // This is first, while they can still be traced.
+      turn_away_waiting(gate, listener, socket, room)
       launch.stop_all(running)
       fail e
     }
@@ -115,7 +122,7 @@ fn launch_and_serve(exam: Rules, take papers: io.Folder, results: Path) -> Bool 
         _ = tasks.sleep(last_call)
         all_succeeded
       },
-      () => serve(gate, listener, socket),
+      () => serve(gate, listener, socket, room),
     )
   }
 
@@ -133,18 +140,12 @@ fn launch_and_serve(exam: Rules, take papers: io.Folder, results: Path) -> Bool 
 }
 
 // Answers callers until it's canceled, and then refuses those that were still waiting.
-fn serve(gate: Gate, listener: net.Conn, socket: Path) {
-  tasks.workers(
-    max_tasks: room_for_requests(gate.roster.launched.size),
-    () => listener.next_client(),
-    connection => gate.answer(connection),
-  )
-
-  turn_away_waiting(gate, listener, socket)
+fn serve(gate: Gate, listener: net.Conn, socket: Path, room: Int) {
+  tasks.workers(max_tasks: room, () => listener.next_client(), caller => gate.answer(caller))
+  turn_away_waiting(gate, listener, socket, room)
 }
 
-fn turn_away_waiting(gate: Gate, listener: net.Conn, socket: Path) {
-  room = room_for_requests(gate.roster.launched.size)
+fn turn_away_waiting(gate: Gate, listener: net.Conn, socket: Path, room: Int) {
   tasks.uncanceled(forever, () => {
     // Nobody can join the queue after this.
     io.remove(socket) catch e { Log.line("gatekeeper: can't remove the socket: {e}") }
