@@ -206,7 +206,39 @@ test "whatever the papers and the rules, helpers start only if every line is sou
 
 test "a mistake in the rules' form is reported alone" {
   with_rules("helper a\nrun work\nread nothing\nraed key.txt", () => {
-    expect_stopped(["line 4: expected `helper`, `run` or `read`"])
+    expect_stopped(["line 4: expected `helper`, `run`, `read` or `after`"])
+  })
+}
+
+test "a circle is reported by its own first line, ahead of the check" {
+  text = """
+    helper report
+      run work
+      after total
+    helper total
+      run work
+      after essays
+      after moderator
+    helper moderator
+      run work
+      after total
+    helper essays
+      run work
+      read essays
+    """
+
+  with_rules(text, () => expect_stopped(["line 7: total would wait for itself"]))
+}
+
+test "an `after` line that names no helper is reported ahead of a circle" {
+  with_rules("helper essays\nrun work\nafter essays\n\nhelper total\nrun work\nafter esays", () => {
+    expect_stopped(["line 7: there's no helper named esays"])
+  })
+}
+
+test "a waiting helper's `read` lines are checked before anything starts" {
+  with_rules("helper a\nrun work\nhelper b\nrun work\nafter a\nread late.txt", () => {
+    expect_stopped(["line 6: late.txt gives b no papers."])
   })
 }
 

@@ -146,3 +146,13 @@ pub fn Tree.problems(self, helper: Str, pattern: Str) -> List<Text> {
 
   problems
 }
+
+// Five helpers, h0 to h4, each with the numbers of those that its `after` lines name.
+pub type HelperNumber = Int where 0 <= it <= 4
+pub type Afters = List<HelperNumber> where it.size <= 3
+pub type Waits = [Afters; 5]
+
+// Whether one helper is the other, or would wait for it within so many steps.
+pub fn leads_to(waits: Waits, from: Int, to: Int, steps: Int = 5) -> Bool {
+  from == to or (steps > 0 and waits[from].any(next => leads_to(waits, next, to, steps - 1)))
+}

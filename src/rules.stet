@@ -1,4 +1,5 @@
-// The exam author's rules: which helpers to launch, and which papers each may read.
+// The exam author's rules: which helpers to launch and when, and which papers each may read.
+import graph
 import ./paths { PaperPath, Pattern }
 
 // It also names the helper's folder of marks.
@@ -14,11 +15,13 @@ fn is_helper_name(text: Str) -> Bool {
 pub type Command = Text where not it.has('\0')
 
 pub data ReadLine { number: Int, pattern: Pattern }
+pub data AfterLine { number: Int, name: Text }
 
 pub type Helper {
   pub readonly name: HelperName,
   pub readonly command: Command,
   pub readonly reads: List<ReadLine>,
+  pub readonly afters: List<AfterLine>,
 }
 
 pub fn Helper.patterns(self) -> List<Pattern> {
@@ -63,7 +66,37 @@ pub fn Rules.parse(text: Str) -> Rules {
     fail Mistake { line_number: 1, message: "there are no helpers" }
   }
 
+  check_names(rules.helpers)
+  check_circles(rules.helpers)
   rules
+}
+
+// Fails at the first `after` line that names no helper.
+fn check_names(helpers: [Helper]) {
+  names = Set.of(helpers.map(helper => "{helper.name}"))
+  for helper in helpers {
+    if helper.afters.first_where(line => not names.has(line.name)) is some(line) {
+      fail Mistake { line_number: line.number, message: "there's no helper named {line.name}" }
+    }
+  }
+}
+
+// Fails at the first `after` line that's part of a circle. One that only leads to a circle isn't.
+fn check_circles(helpers: [Helper]) {
+  names = helpers.map(helper => "{helper.name}")
+  waits = helpers.flat_map(helper => helper.afters.map(line => ("{helper.name}", line.name)))
+
+  // Two helpers are in the same group if each would wait for the other.
+  var groups = Map<Text, Int>()
+  for at, group in graph.strongly_connected_components(names, waits) {
+    for name in group { groups[name] = at }
+  }
+
+  for helper in helpers {
+    if helper.afters.first_where(line => groups[line.name] == groups[helper.name]) is some(line) {
+      fail Mistake { line_number: line.number, message: "{helper.name} would wait for itself" }
+    }
+  }
 }
 
 // Returns each `helper` line with the lines that follow it.
@@ -97,7 +130,7 @@ fn parse_helper(heading: Line, body: [Line]) -> Helper {
   name = HelperName.of(heading.value)
     else fail heading.mistake("a helper's name can have only a to z, 0 to 9, - and _")
 
-  var command: Command? = none, reads = List<ReadLine>()
+  var command: Command? = none, reads = List<ReadLine>(), afters = List<AfterLine>()
   for line in body {
     match line.keyword {
       "run" if command is none => {
@@ -108,9 +141,15 @@ fn parse_helper(heading: Line, body: [Line]) -> Helper {
         pattern = Pattern.parse(line.value) catch e { fail line.mistake(e.message) }
         reads.push(ReadLine { number: line.number, pattern })
       }
-      else => fail line.mistake("expected `helper`, `run` or `read`")
+      "after" => afters.push(AfterLine { number: line.number, name: line.value })
+      else => fail line.mistake("expected `helper`, `run`, `read` or `after`")
     }
   }
 
-  Helper { name, command: command else fail heading.mistake("{name} has no `run` line"), reads }
+  Helper {
+    name,
+    command: command else fail heading.mistake("{name} has no `run` line"),
+    reads,
+    afters,
+  }
 }

@@ -1,4 +1,4 @@
-import ./model { Names, Read, fits, joined }
+import ./model { Names, Read, Waits, fits, joined, leads_to }
 
 const exam = """
   # Summer exam
@@ -43,7 +43,12 @@ test "a mistake is reported with its line" {
     ("helper a\nrun x\n\nhelper a\nrun y", 4, "already a helper"),
     ("helper a\nrun x\nread", 3, "something after `read`"),
     ("helper a\nrun x\nread ../key", 3, "below the papers folder"),
-    ("helper a\nrun x\nhelpr b\nread key.txt", 3, "expected `helper`, `run` or `read`"),
+    ("helper a\nrun x\nhelpr b\nread key.txt", 3, "expected `helper`, `run`, `read` or `after`"),
+    ("helper a\nrun x\nafter", 3, "something after `after`"),
+    ("helper a\nrun x\nhelper b\nrun x\nafter a a", 5, "no helper named a a"),
+    ("helper a\nrun x\nafter b\nafter c", 3, "no helper named b"),
+    ("helper a\nrun x\nafter a", 3, "a would wait for itself"),
+    ("helper a\nrun x\nafter a\nafter b\nhelper c", 5, "no `run` line"),
   )
 
   _ = Rules.parse(text) catch mistake {
@@ -69,4 +74,26 @@ test "each helper may read just what the lines below its own name give" (
   path = PaperPath.parse(joined(names)) else panic("the path is plain")
   expect Rules.parse(text + "helper last\nrun x").helpers.map(helper => helper.may_read(path))
     == lines.map(patterns => patterns.any(pattern => fits(pattern, path.text))) + [false]
+}
+
+test "the first `after` line that's part of a circle is reported" (waits: Waits) {
+  var lines = List<Text>(), mistakes = List<Mistake>()
+  for at, afters in waits {
+    lines += ["helper h{at}", "run x"]
+    for named in afters {
+      lines.push("after h{named}")
+      if leads_to(waits, named, at) {
+        mistakes.push(Mistake { line_number: lines.size, message: "h{at} would wait for itself" })
+      }
+    }
+  }
+
+  rules = Rules.parse(lines.join("\n")) catch mistake {
+    expect mistakes.first() == mistake
+    return
+  }
+
+  expect mistakes.is_empty()
+  expect rules.helpers.map(helper => helper.afters.map(line => line.name))
+    == waits.map(afters => afters.map(named => "h{named}"))
 }
