@@ -23,7 +23,7 @@ None.
 - The papers and results folders can't be inside one another, and only one run at a time can use a results folder. A new results folder is private to the author.
 - The socket is in the results folder, so a relative `--results` of over about 90 bytes stops the run. An absolute one works, though a helper that connects by itself may then need a shorter path.
 - Helpers run in the author's working folder, with the author's output and variables, apart from those that begin with STET_, and with no input. When a helper ends, whatever it left running is killed.
-- At SIGINT, SIGTERM or SIGHUP, nothing more is granted, marks that are on their way may be dropped, and helpers have 3 seconds before they're killed. The gatekeeper has a minute to finish its log, unless there's a second Ctrl-C.
+- At SIGINT, SIGTERM or SIGHUP, nothing more is granted, marks that are on their way may be dropped, and helpers have 3 seconds before they're killed. One that's stopped hasn't succeeded, so those that name it are reported as skipped. The gatekeeper has a minute to finish its log, unless there's a second Ctrl-C.
 - A helper's outcome is settled once it has ended, its lists have been made and the marks that it sent whole have been saved, however long that takes. A save that it handed to a process that outlives it isn't waited for once it stalls. If that's finished later, it's offered only to helpers that start after it.
 - Marks count only if their sender could be traced, by rule 2. So one that ends before the first reply may be refused as a stranger.
 - After the last helper's outcome is settled, other requests that are under way have 200 ms to finish. However a run ends, each caller that's still waiting is refused and logged.

@@ -92,8 +92,11 @@ pub fn Gate.answer(self, take connection: net.Conn) {
   claim before Channel.send_body(_, body) {
     any Roster.identify(_, _) returned caller {
       caller.helper is some(helper)
-        and any listing.papers_matching(folder, patterns) returned found {
-          identical(folder, @papers) and patterns == helper.patterns() and body == list_body(found)
+        and any listing.papers_matching(folder, patterns, name) returned found {
+          identical(folder, @papers)
+            and name == helper.name
+            and patterns == helper.patterns()
+            and body == list_body(found)
         }
     }
   }
@@ -228,7 +231,7 @@ fn Gate.serve(self, edit channel: Channel, visit: Visit) {
       channel.send_file(paper)
     }
     ("list", none) => {
-      found = listing.papers_matching(@papers, helper.patterns())
+      found = listing.papers_matching(@papers, helper.patterns(), helper.name)
       @grant(channel, visit)
       channel.send_body(list_body(found))
     }

@@ -1,9 +1,12 @@
-// Starts the helpers, and waits for them.
+// Starts each helper when its time comes, and waits for them all.
 import error
 import exec
+import semaphore
 import tasks
 import unix
 import ./callers { Enrolled, Launched }
+import ./listing
+import ./progress { Outcome }
 import ./rules { Helper, HelperName }
 
 // How long a helper has to clean up, between SIGTERM and SIGKILL.
@@ -15,11 +18,13 @@ pub type Running { name: HelperName, child: exec.Child }
 // The helpers that have started, and why the next one couldn't, if the launch was cut short.
 pub data Launch { running: List<Running>, failure: error.Error? }
 
+// Starts all the helpers that wait for no other.
 pub fn start_all(helpers: [Helper], settings: [exec.EnvVar]) -> Launch {
   claim before Enrolled.add(entry) { helpers.has(entry.helper) }
 
   var running = List<Running>()
   for helper in helpers {
+    if not helper.afters.is_empty() { continue }
     running.push(start(helper, settings) catch e { return Launch { running, failure: e } })
   }
 
@@ -49,11 +54,59 @@ fn spawn(helper: Helper, settings: [exec.EnvVar]) -> exec.Child {
   }
 }
 
-// Returns whether they all succeeded. If the task is canceled, it stops those that are left.
-pub fn wait_for_all(running: [Running]) -> Bool {
-  tasks.map(running, helper => helper.wait()).all(has_succeeded => has_succeeded)
+// Waits for those that are running, and starts or skips the rest. Returns whether they all
+// succeeded. If the task is canceled, it stops those that are running, and starts no more.
+pub fn finish_all(helpers: [Helper], running: [Running], settings: [exec.EnvVar]) -> Bool {
+  waiting = helpers.filter(helper => not helper.afters.is_empty())
+  _ = tasks.all(
+    () => tasks.map(running, helper => progress.settle(helper.name, helper.finish())),
+    () => tasks.map(waiting, helper => progress.settle(helper.name, run_or_skip(helper, settings))),
+  )
+
+  helpers.all(helper => progress.wait_for_outcome(helper.name) is :succeeded)
 }
 
+fn run_or_skip(helper: Helper, settings: [exec.EnvVar]) -> Outcome {
+  if first_that_failed(helper) is some(name) {
+    Log.line("gatekeeper: {helper.name} was skipped, since {name} didn't succeed")
+    return :skipped
+  }
+
+  running = start_in_turn(helper, settings) else return :skipped
+  running.finish()
+}
+
+// Waits for all those that it names, and returns the first that didn't succeed.
+fn first_that_failed(helper: Helper) -> Text? {
+  var first: Text? = none
+  for line in helper.afters {
+    if progress.wait_for_outcome(line.name) is not :succeeded and first is none {
+      first = line.name
+    }
+  }
+
+  first
+}
+
+// Starts a helper while callers are being answered. Returns none if the run is ending.
+fn start_in_turn(helper: Helper, settings: [exec.EnvVar]) -> Running? {
+  semaphore.with_permit(callers.Turn, () => {
+    // A signal that has come is only noticed at a wait.
+    if tasks.sleep(0s) is not :woke or progress.failure_to_start() is not none { return none }
+    some(start(helper, settings)) catch e {
+      progress.give_up(e)
+      none
+    }
+  }) catch _ {
+    none
+  }
+}
+
+fn Running.finish(self) -> Outcome {
+  if @wait() and not listing.had_papers_hidden(@name) { :succeeded } else { :failed }
+}
+
+// Returns whether it exited with 0.
 fn Running.wait(self) -> Bool {
   match exec.wait_for_end(@child) {
     :exited(0) => return true

@@ -67,17 +67,22 @@ fn could_hold_papers(folder: PaperPath, patterns: [Pattern]) -> Bool {
   patterns.any(pattern => pattern.reaches_into(folder.names))
 }
 
-shared port Hiding = Paths { add, all }
+shared port Hiding = Paths { add, all, has_helper }
 
 default Hiding = Paths {}
 
-type Paths { paths: Set<Text> = Set() }
+// What has hidden papers, and the helpers that it hid them from.
+type Paths { paths: Set<Text> = Set(), helpers: Set<Text> = Set() }
 
-fn Paths.add(edit self, path: Str) {
+fn Paths.add(edit self, path: Str, helper: Str) {
   claim @paths.has(path) and @paths.has_all(old @paths)
+  claim @helpers.has(helper) and @helpers.has_all(old @helpers)
 
   @paths.add(path)
+  @helpers.add(helper)
 }
+
+fn Paths.has_helper(self, helper: Str) -> Bool { @helpers.has(helper) }
 
 fn Paths.all(self) -> List<Text> {
   claim result.size == @paths.size
@@ -92,8 +97,10 @@ pub fn paths_that_hid_papers() -> List<Text> {
   Hiding.all()
 }
 
+pub fn had_papers_hidden(helper: Str) -> Bool { Hiding.has_helper(helper) }
+
 // The answer to `list`. What it has to leave out is reported, and remembered if that hides papers.
-pub fn papers_matching(papers: io.Folder, patterns: [Pattern]) -> List<PaperPath> {
+pub fn papers_matching(papers: io.Folder, patterns: [Pattern], helper: Str) -> List<PaperPath> {
   claim if succeeds {
     every path in result { patterns.any(pattern => pattern.matches(path)) }
   }
@@ -106,23 +113,23 @@ pub fn papers_matching(papers: io.Folder, patterns: [Pattern]) -> List<PaperPath
         and result == found.papers
         and every obstacle in found.obstacles {
           patterns.all(pattern => not obstacle.hides_papers_from(pattern))
-            or Hiding.add(obstacle.path) called
+            or Hiding.add(obstacle.path, helper) called
         }
     }
   }
 
   // If the papers folder itself can't be listed, it hides every line's papers.
   found = survey(papers, patterns) catch e {
-    if e.reason is not :canceled and not patterns.is_empty() { Hiding.add(papers.name) }
+    if e.reason is not :canceled and not patterns.is_empty() { Hiding.add(papers.name, helper) }
     fail e
   }
 
   for at, obstacle in found.obstacles {
     invariant every earlier in found.obstacles[..at] {
-      not earlier.fails_the_run(patterns) or Hiding.add(earlier.path) called
+      not earlier.fails_the_run(patterns) or Hiding.add(earlier.path, helper) called
     }
 
-    if obstacle.fails_the_run(patterns) { Hiding.add(obstacle.path) }
+    if obstacle.fails_the_run(patterns) { Hiding.add(obstacle.path, helper) }
   }
 
   for obstacle in found.obstacles {

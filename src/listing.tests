@@ -12,7 +12,8 @@ fn disk() -> FakeDisk {
 with Fs, Disk, FileInfo, FileControl = disk(), Log = FakeLog.new()
 
 fn listed(pattern: Str) -> List<Text> {
-  papers_matching(io.Folder.open_to_read("papers"), [Pattern.parse(pattern)]).map(path => path.text)
+  papers = io.Folder.open_to_read("papers")
+  papers_matching(papers, [Pattern.parse(pattern)], "checker").map(path => path.text)
 }
 
 test "skipping folders never loses a paper that a pattern gives" {
@@ -52,7 +53,7 @@ test "a link that hid papers is remembered, even once it's gone" {
   _ = listed("a/*/a")
   io.remove("papers/a/cy")
   _ = listed("a/*/a")
-  expect paths_that_hid_papers() == ["a/cy"]
+  expect paths_that_hid_papers() == ["a/cy"] and had_papers_hidden("checker")
 }
 
 test "a paper that's given is listed, or else the link that hides it is listed or reported" {
@@ -87,10 +88,15 @@ test "a folder that can't be read hides nothing from a line that doesn't reach i
 test "the papers folder itself hides papers once it can't be read" {
   papers = io.Folder.open_to_read("papers")
   file_details.chmod("papers", 0o100)
-  expect papers_matching(papers, []) fails io.Error { reason: :denied, .. }
+  expect papers_matching(papers, [], "idle") fails io.Error { reason: :denied, .. }
   expect paths_that_hid_papers().is_empty()
-  expect papers_matching(papers, [Pattern.parse("b")]) fails io.Error { reason: :denied, .. }
+  expect papers_matching(papers, [Pattern.parse("b")], "checker") fails io.Error {
+    reason: :denied,
+    ..,
+  }
+
   expect paths_that_hid_papers() == ["papers"]
+  expect had_papers_hidden("checker") and not had_papers_hidden("idle")
 }
 
 test "a link is remembered even by a list that fails" {

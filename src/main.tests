@@ -11,7 +11,7 @@ import server/scenarios {
   CommandResult, main_host, read_file, run_command, start_command, wait, write_file,
 }
 import ./audit
-import ./model { Items, Read, Tree }
+import ./model { HelperNumber, Items, Read, Tree, Waits }
 
 with scenarios
 
@@ -272,6 +272,131 @@ test "a signal stops the helpers, and one that ignores it is killed after 3 seco
   })
 }
 
+// The commands of the helpers that have started, in order.
+fn started() -> List<Text> { Exec.calls.map(words => words[2]) }
+
+test "a helper starts as soon as those it names have succeeded, whatever else is running" {
+  with_rules("helper b\nrun work\nafter a\nafter a\nhelper a\nrun work\nhelper c\nrun hang", () => {
+    process = start_command(run_line)
+    wait(59s)
+    expect started() == ["work", "hang"]
+    wait(2s)
+    expect started() == ["work", "hang", "work"]
+    expect process.wait_for_exit(25h) == 0 and Exec.calls.size == 3
+  })
+}
+
+test "a helper is skipped once all those it names have ended, for the first that didn't succeed" {
+  text = """
+    helper report
+      run work
+      after total
+    helper total
+      run work
+      after quiz
+      after late
+      after early
+    helper early
+      run break
+    helper late
+      run break
+      after quiz
+    helper quiz
+      run work
+    """
+
+  with_rules(text, () => {
+    write_file("results/marks/total/total.txt", "ann 12")
+    stderr = """
+      gatekeeper: early failed with exit code 3
+      gatekeeper: late failed with exit code 3
+      gatekeeper: total was skipped, since late didn't succeed
+      gatekeeper: report was skipped, since total didn't succeed
+
+      """
+
+    expect run_command(run_line) == CommandResult { exit_code: 1, stderr }
+    expect started() == ["break", "work", "break"]
+    expect read_file("results/marks/total/total.txt") == "ann 12"
+  })
+}
+
+type Minutes = Int where 0 <= it <= 2
+
+// When a helper should end, in minutes, and whether it should have succeeded. It's skipped unless
+// all those it names have.
+fn expected_end(waits: Waits, minutes: [Minutes], broken: HelperNumber?, at: Int) -> (Int, Bool) {
+  ends = waits[at].map(named => expected_end(waits, minutes, broken, named))
+  ready = ends.map(end => end.0).max() else 0
+  if ends.all(end => end.1) { (ready + minutes[at], broken != at) } else { (ready, false) }
+}
+
+test "whatever waits for what, each helper starts once and on time, or else is skipped" (
+  drawn: Waits,
+  minutes: [Minutes; 5],
+  broken: HelperNumber?,
+) {
+  // A line that would close a circle is left out.
+  var waits: Waits = [[], [], [], [], []], text = ""
+  for at, afters in drawn {
+    text.add("helper h{at}\nrun h{at}\n")
+    for named in afters.filter(named => not model.leads_to(waits, named, at)) {
+      waits[at].push(named)
+      text.add("after h{named}\n")
+    }
+  }
+
+  with_rules(text, () => {
+    for at, length in minutes {
+      script = Script { steps: [:sleep(1m * length)], code: if broken == at { 3 } else { 0 } }
+      Exec.register("/bin/sh", script, ["h{at}"])
+    }
+
+    process = start_command(run_line)
+    for minute in 0..=10 {
+      wait(if minute == 0 { 30s } else { 1m })
+      for at, afters in waits {
+        ends = afters.map(named => expected_end(waits, minutes, broken, named))
+        has_started = ends.all(((end, has_succeeded)) => has_succeeded and end <= minute)
+        expect started().count(command => command == "h{at}") == if has_started { 1 } else { 0 }
+      }
+    }
+
+    expect process.wait_for_exit(1s) == if broken is none { 0 } else { 1 }
+    for at, afters in waits {
+      cause = afters.filter(named => not expected_end(waits, minutes, broken, named).1).first()
+      expect process.stderr().lines().filter(line => line.contains("h{at} was skipped"))
+        == if cause is some(named) {
+          ["gatekeeper: h{at} was skipped, since h{named} didn't succeed"]
+        } else {
+          []
+        }
+    }
+  })
+}
+
+test "no helper starts after a signal, even if the one that it names then exits with 0" {
+  with_rules("helper a\nrun stubborn\nhelper b\nrun work\nafter a", () => {
+    Exec.register("/bin/sh", Script { steps: [:sleep(2s)], ignores_signals: true }, ["stubborn"])
+    process = start_command(run_line)
+    wait(1s)
+    process.signal(:term)
+    expect process.wait_for_exit(5s) == 143 and started() == ["stubborn"]
+  })
+}
+
+test "a helper that has waited and can't start ends the run, as any other would" {
+  text = "helper a\nrun work\nhelper b\nrun hang\nhelper c\nrun unfit\nafter a\nhelper d\nrun unfit\nafter a"
+  with_rules(text, () => {
+    process = start_command(run_line)
+    wait(61s)
+    expect not main_host().run_function(() => io.exists("results/socket"))
+    expect process.wait_for_exit(5s) == 2 and started() == ["work", "hang", "unfit"]
+    expect process.stderr()
+      == "gatekeeper: b was stopped\ngatekeeper: can't start c: /bin/sh isn't a program\n"
+  })
+}
+
 test "the results can't be among the papers, where a rule could give them away" {
   with_rules("helper a\nrun work", () => {
     result =
@@ -453,8 +578,8 @@ test "however early a run ends, its caller is logged and its helpers are warned"
       expect logged().size == if connection is none { 0 } else { 1 }
 
       // Helpers that had their minute have ended by themselves.
-      started = Exec.calls.count(words => words.has("work"))
-      expect Exec.signals.count(signal => signal is :term) == started
+      working = Exec.calls.count(words => words.has("work"))
+      expect Exec.signals.count(signal => signal is :term) == working
         or Clock.monotonic() - began >= 1m
     }
   })

@@ -15,6 +15,7 @@ import ./gate { Gate }
 import ./kernel { Kernel }
 import ./launch { Launch }
 import ./listing
+import ./progress
 import ./rules { Mistake, Rules }
 
 // After the last helper ends, this is the time to finish the requests that it left behind.
@@ -35,8 +36,8 @@ const max_requests = 8192
 // The check of the `read` lines has stopped the run.
 pub data Problems { messages: List<LogLine> }
 
-// Returns whether every helper succeeded, every entry was logged, and no list had papers hidden
-// from it.
+// Returns whether every helper ran and succeeded, every entry was logged, and no list had papers
+// hidden from it.
 pub fn run(rules_file: Path, papers_folder: Path, results: Path) -> Bool {
   // The gate serves the author's papers folder, to the helpers in the author's rules.
   claim before serve(gate, _, _, _) {
@@ -64,7 +65,7 @@ pub fn run(rules_file: Path, papers_folder: Path, results: Path) -> Bool {
     any listing.paths_that_hid_papers() returned paths { paths.is_empty() }
   }
 
-  claim before listing.papers_matching(_, _) { listing.paths_that_hid_papers never called }
+  claim before listing.papers_matching(_, _, _) { listing.paths_that_hid_papers never called }
 
   // No helper starts on a kernel that can't confirm a caller.
   claim before launch.start_all(_, _) { Kernel.is_caller_alive returned true }
@@ -104,7 +105,7 @@ fn launch_and_serve(exam: Rules, take papers: io.Folder, results: Path) -> Bool 
   settings = helper_settings(results)
   listener = net.listen_at(socket)
 
-  // Nothing is accepted until the roster is complete, so an early caller just waits.
+  // Nothing is accepted until the first helpers are on the roster, so an early caller just waits.
   Launch { running, failure } = launch.start_all(exam.helpers, settings)
   gate = Gate { papers, marks, log: "{results}/access.log" }
   room = room_for_requests(exam.helpers.size)
@@ -116,13 +117,15 @@ fn launch_and_serve(exam: Rules, take papers: io.Folder, results: Path) -> Bool 
       fail e
     }
 
-    tasks.cancel_when(
-      () => {
-        all_succeeded = launch.wait_for_all(running)
-        _ = tasks.sleep(last_call)
-        all_succeeded
-      },
-      () => serve(gate, listener, socket, room),
+    progress.until_given_up(
+      () => tasks.cancel_when(
+        () => {
+          all_succeeded = launch.finish_all(exam.helpers, running, settings)
+          _ = tasks.sleep(last_call)
+          all_succeeded
+        },
+        () => serve(gate, listener, socket, room),
+      )
     )
   }
 
