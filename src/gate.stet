@@ -9,6 +9,7 @@ import ./audit { Outcome, Visit }
 import ./callers { Roster }
 import ./listing
 import ./paths { PaperPath }
+import ./progress { Pending }
 import ./rules { Helper }
 import ./wire { Broken, Channel }
 
@@ -231,19 +232,27 @@ fn Gate.serve(self, edit channel: Channel, visit: Visit) {
       channel.send_file(paper)
     }
     ("list", none) => {
-      found = listing.papers_matching(@papers, helper.patterns(), helper.name)
+      found = @list_papers(helper)
       @grant(channel, visit)
       channel.send_body(list_body(found))
     }
     ("marks", some(name)) => {
       // A leading dot is for the temporary file of a save that's under way.
       if not paths.is_plain_name(name) or name.starts_with(".") { fail Refusal.marks_name }
-      @grant(channel, visit)
-      @save_marks(edit channel, helper, name)
+      pending = Pending(helper.name)
+
+      // A sender that has gone may have sent its marks whole.
+      @grant(channel, visit) catch Broken.hung_up {}
+      @save_marks(edit channel, helper, name, pending)
       @confirm_saved(channel, visit)
     }
     else => fail Refusal.unknown_request
   }
+}
+
+fn Gate.list_papers(self, helper: Helper) -> List<PaperPath> {
+  _pending = Pending(helper.name)
+  listing.papers_matching(@papers, helper.patterns(), helper.name)
 }
 
 fn list_body(found: [PaperPath]) -> List<u8> {
@@ -298,14 +307,18 @@ fn Gate.has_kept_name(self, paper: io.File, path: PaperPath) -> Bool {
 }
 
 // The marks go to a temporary file, which takes the name only when the whole body has come.
-fn Gate.save_marks(self, edit channel: Channel, helper: Helper, name: Str) {
+fn Gate.save_marks(self, edit channel: Channel, helper: Helper, name: Str, take pending: Pending) {
   claim before io.Folder.save_with(durable: is_durable) { is_durable }
 
+  connection = channel.connection.id()
   @marks.make_folders(helper.name)
   @marks.save_with("{helper.name}/{name}", add => {
     claim if succeeds { Channel.receive_body returned _ }
 
-    _ = channel.receive_body(add)
+    _ = tasks.cancel_when(
+      () => channel.receive_body(add),
+      () => pending.release_if_stalled(connection),
+    )
   })
 }
 

@@ -375,6 +375,44 @@ test "marks that are still on their way when the gatekeeper stops aren't saved" 
   expect logged() is ["refused scorer "] | ["granted scorer marks ann", "failed scorer marks ann"]
 }
 
+// Sends these bytes, and a second later runs `f` with the caller's end, beside the gate's answer.
+fn Gate.answer_while<E>(self, who: Who, bytes: [u8], f: concurrent fn(net.Conn) fails E) {
+  (near, far) = connect(who, bytes)
+  var unanswered = some(far)
+  _ = tasks.all(
+    () => @answer(unanswered.take() else panic("it's answered once")),
+    () => {
+      _ = tasks.sleep(1s)
+      f(near)
+    },
+  )
+}
+
+test "a helper that has ended is waited for until the marks that it sent whole are saved" {
+  gate = new_gate()
+  _ = tasks.all(
+    () => gate.answer_while(:scorer, new_marks, near => {
+      Net.close(near)
+      progress.finish_requests("scorer")
+      expect io.read_text("marks/scorer/ann") == "newer"
+    }),
+    () => semaphore.with_permit(audit.Turn, () => tasks.sleep(1h)),  // The log is slow.
+  )
+
+  expect logged() == ["granted scorer marks ann", "saved scorer marks ann"]
+}
+
+test "a save that has been handed to another process isn't waited for, and may still be finished" {
+  new_gate().answer_while(:scorer, "marks ann\n5\nne", near => {
+    ended = Clock.monotonic()
+    progress.finish_requests("scorer")
+    expect Clock.monotonic() - ended < 1s and io.read_text("marks/scorer/ann") == "old"
+    near.add("werend\n")
+  })
+
+  expect io.read_text("marks/scorer/ann") == "newer"
+}
+
 // What another program does to the name essays/ann.txt, between two of the gatekeeper's looks.
 type Change = nothing | remove | replace | link_key | link_outside
 

@@ -103,7 +103,9 @@ fn start_in_turn(helper: Helper, settings: [exec.EnvVar]) -> Running? {
 }
 
 fn Running.finish(self) -> Outcome {
-  if @wait() and not listing.had_papers_hidden(@name) { :succeeded } else { :failed }
+  has_exited_well = @wait()
+  progress.finish_requests(@name)
+  if has_exited_well and not listing.had_papers_hidden(@name) { :succeeded } else { :failed }
 }
 
 // Returns whether it exited with 0.

@@ -18,7 +18,7 @@ import ./listing
 import ./progress
 import ./rules { Mistake, Rules }
 
-// After the last helper ends, this is the time to finish the requests that it left behind.
+// After the last helper ends, this is the time to finish the requests that aren't waited for.
 const last_call = 200ms
 
 // A connection that's waiting is accepted at once, so after this long there are none.

@@ -54,15 +54,22 @@ def log_entries():
         return [json.loads(line) for line in log]
 
 
-def start_gatekeeper(helpers, **options):
-    """`helpers` maps each function that plays a helper to the pattern that it may read."""
+def play(helper):
+    """The lines that begin a helper, which is played by that function."""
     python = shlex.join([sys.executable, "-B", sys.argv[0]])
-    write("rules", "".join(
-        f"helper {helper.__name__}\nrun exec {python} {helper.__name__}\nread {pattern}\n"
-        for helper, pattern in helpers.items()
-    ))
+    return f"helper {helper.__name__}\nrun exec {python} {helper.__name__}\n"
+
+
+def start_rules(rules, **options):
+    write("rules", rules)
     arguments = "run --rules rules --papers papers --results results".split()
     return subprocess.Popen([os.environ["PROGRAM"], *arguments], **options)
+
+
+def start_gatekeeper(helpers, **options):
+    """`helpers` maps each function that plays a helper to the pattern that it may read."""
+    rules = "".join(f"{play(helper)}read {pattern}\n" for helper, pattern in helpers.items())
+    return start_rules(rules, **options)
 
 
 def limit_files(count):
