@@ -7,6 +7,7 @@ import tasks
 import unix
 import ./audit { Outcome, Visit }
 import ./callers { Roster }
+import ./ledger
 import ./listing
 import ./paths { PaperPath }
 import ./progress { Pending }
@@ -89,15 +90,22 @@ pub fn Gate.answer(self, take connection: net.Conn) {
     any file_details.metadata_of<io.File>(file) returned _ { identical(file.handle, named) }
   }
 
-  // A list has just what the caller's own `read` lines find in the papers folder.
+  // A list has just what the caller's own `read` lines find in the papers folder, or else just the
+  // marks that the caller is offered, whichever was asked for.
   claim before Channel.send_body(_, body) {
     any Roster.identify(_, _) returned caller {
       caller.helper is some(helper)
-        and any listing.papers_matching(folder, patterns, name) returned found {
-          identical(folder, @papers)
-            and name == helper.name
-            and patterns == helper.patterns()
-            and body == list_body(found)
+        and if read_request returned "list" {
+          any listing.papers_matching(folder, patterns, name) returned found {
+            identical(folder, @papers)
+              and name == helper.name
+              and patterns == helper.patterns()
+              and body == list_body(found)
+          }
+        } else {
+          any ledger.paths_on_offer(reader) returned offered {
+            reader == helper and body == marks_list_body(offered)
+          }
         }
     }
   }
@@ -236,6 +244,11 @@ fn Gate.serve(self, edit channel: Channel, visit: Visit) {
       @grant(channel, visit)
       channel.send_body(list_body(found))
     }
+    ("list-marks", none) => {
+      offered = ledger.paths_on_offer(helper)
+      @grant(channel, visit)
+      channel.send_body(marks_list_body(offered))
+    }
     ("marks", some(name)) => {
       // A leading dot is for the temporary file of a save that's under way.
       if not paths.is_plain_name(name) or name.starts_with(".") { fail Refusal.marks_name }
@@ -257,6 +270,10 @@ fn Gate.list_papers(self, helper: Helper) -> List<PaperPath> {
 
 fn list_body(found: [PaperPath]) -> List<u8> {
   system.raw_name_bytes(found.map(path => "{path.text}\n").join(""))
+}
+
+fn marks_list_body(offered: [Text]) -> List<u8> {
+  system.raw_name_bytes(offered.map(path => "{path}\n").join(""))
 }
 
 fn Gate.grant(self, channel: Channel, visit: Visit) {
@@ -320,6 +337,8 @@ fn Gate.save_marks(self, edit channel: Channel, helper: Helper, name: Str, take 
       () => pending.release_if_stalled(connection),
     )
   })
+
+  ledger.record(helper, name)
 }
 
 // The marks are saved by now, so nothing that goes wrong here is reported as a failed request.

@@ -12,6 +12,9 @@ import ./rules { Rules }
 table Who  | pid: Int {
   essays   | 11
   scorer   | 12
+  second   | 13
+  total    | 14
+  report   | 15
   stranger | 20
 }
 
@@ -61,6 +64,16 @@ const exam = """
   helper scorer
     run y
     read key.txt
+  helper scorer-2
+    run y
+  helper total
+    run z
+    after scorer
+    after scorer-2
+    after scorer
+  helper report
+    run z
+    after total
   """
 
 fn Who.launched(self) -> Launched {
@@ -69,7 +82,10 @@ fn Who.launched(self) -> Launched {
 }
 
 fn roster() -> Roster {
-  Roster { gatekeeper_pid: 10, launched: [Who.essays.launched(), Who.scorer.launched()] }
+  Roster {
+    gatekeeper_pid: 10,
+    launched: Who.all.filter(who => who != :stranger).map(who => who.launched()),
+  }
 }
 
 fn new_gate() -> Gate {
@@ -488,4 +504,46 @@ test "a paper that's replaced each time that it's opened isn't sent" {
 test "a paper is served from a folder that can't be listed" {
   file_details.chmod("papers/essays", 0o100)
   expect ask(:essays, "get essays/ann.txt\n") == "ok\n8\nan essayend\n"
+}
+
+fn body(text: Str) -> Text { "ok\n{text.size}\n{text}end\n" }
+
+fn save(who: Who, name: Str, marks: Str) {
+  expect ask(who, "marks {name}\n{marks.size}\n{marks}end\n") == "ok\nok\n"
+}
+
+fn start(who: Who) { ledger.make_offer(who.launched().helper) }
+
+test "a helper is offered what those it names saved in this run, once each and in byte order" {
+  for name in ["score", "Notes", "score"] { save(:scorer, name, "") }
+  for who in [Who.essays, :second, :total] { save(who, "m", "") }
+  _ = ask(:scorer, "marks cut\n9\nann")
+  for who in [Who.scorer, :total, :report] { start(who) }
+  expect ask(:total, "list-marks\n") == body("scorer-2/m\nscorer/Notes\nscorer/score\n")
+  expect ask(:report, "list-marks\n") == body("total/m\n")
+  expect ask(:scorer, "list-marks\n") == body("")
+  expect ask(:stranger, "list-marks\n") == refusal(:stranger)
+  expect logged().last_items(2) == ["granted scorer list-marks", "refused - list-marks"]
+}
+
+test "names that aren't UTF-8 are in byte order too" {
+  names: List<List<u8>> = [[0xc3, 0xa9], [0x80], [0xff]]
+  for name in names { _ = ask(:scorer, concat(["marks ", name, "\n0\nend\n"])) }
+  start(:total)
+  expect ledger.paths_on_offer(Who.total.launched().helper).map(path => system.raw_name_bytes(path))
+    == names.sorted().map(name => concat(["scorer/", name]))
+}
+
+test "what a helper is offered is fixed when it starts" {
+  save(:scorer, "early", "")
+  start(:total)
+  save(:scorer, "late", "")
+  expect ask(:total, "list-marks\n") == body("scorer/early\n")
+}
+
+test "`after` gives no papers, and `list` and `get` give no marks" {
+  save(:scorer, "m", "")
+  start(:total)
+  expect ask(:total, "list\n") == body("")
+  expect ask(:total, each("get key.txt\n", "get scorer/m\n")) == refusal(:not_allowed)
 }

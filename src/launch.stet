@@ -5,6 +5,7 @@ import semaphore
 import tasks
 import unix
 import ./callers { Enrolled, Launched }
+import ./ledger
 import ./listing
 import ./progress { Outcome }
 import ./rules { Helper, HelperName }
@@ -33,6 +34,7 @@ pub fn start_all(helpers: [Helper], settings: [exec.EnvVar]) -> Launch {
 
 // Starts a helper, and puts it on the roster.
 fn start(helper: Helper, settings: [exec.EnvVar]) -> Running {
+  ledger.make_offer(helper)
   child = spawn(helper, settings)
 
   // A helper that has already ended has no root, and can't call.

@@ -15,6 +15,7 @@ type Command =
   | list  // in a helper: print the paths of the papers that it may read
   | get(path: Text)  // in a helper: print a paper
   | marks(name: Text, file: cli.File)  // in a helper: save a file of marks under that name
+  | list_marks  // in a helper: print HELPER/NAME for the marks of those that it waited for
 
 data Run {
   rules: cli.File,    // the helpers, and what each may read
@@ -67,6 +68,7 @@ fn main() -> u8 {
       :list => client.list()
       :get(path) => client.get(path)
       :marks(name, file) => client.send_marks(name, file.path())
+      :list_marks => client.list_marks()
     }
   } catch e {
     return match e {

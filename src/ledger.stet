@@ -1,0 +1,44 @@
+// The marks that have been saved in this run, and which of them each helper is offered.
+import system
+import ./rules { Helper }
+
+// One helper's marks, by name. An offer shares them, and a later save changes only a copy.
+type Marks = Frozen<Set<Text>>
+
+shared port Ledger = Book { add, offer, offered }
+
+default Ledger = Book {}
+
+// `saved` goes by sender, and `offers` by reader and sender.
+type Book { saved: Map<Text, Marks> = Map(), offers: Map<(Text, Text), Marks> = Map() }
+
+fn no_marks() -> Marks { Frozen.of(Set()) }
+
+fn Book.add(edit self, sender: Str, name: Str) {
+  _ = @saved.get_or_insert(sender, no_marks()).edit_value(marks => marks.add(name))
+}
+
+fn Book.offer(edit self, reader: Text, sender: Text) {
+  @offers[(reader, sender)] = @saved.get(sender) else no_marks()
+}
+
+fn Book.offered(self, reader: Text, sender: Text) -> Marks {
+  @offers.get((reader, sender)) else no_marks()
+}
+
+pub fn record(sender: Helper, name: Str) { Ledger.add(sender.name, name) }
+
+// Fixes what a helper is offered, as it starts.
+pub fn make_offer(reader: Helper) {
+  for line in reader.afters { Ledger.offer(reader.name, line.name) }
+}
+
+// The answer to `list-marks`. A name needn't be UTF-8, so it's the bytes that are sorted.
+pub fn paths_on_offer(reader: Helper) -> List<Text> {
+  senders = Set.of(reader.afters.map(line => line.name)).keys()
+  paths = senders.flat_map(sender => {
+    Ledger.offered(reader.name, sender).keys().map(name => "{sender}/{name}")
+  })
+
+  paths.sorted_by(path => system.raw_name_bytes(path))
+}
