@@ -13,6 +13,8 @@ pub fn get(path: Str) { print_body("get {path}") }
 
 pub fn list() { print_body("list") }
 
+pub fn get_marks(path: Str) { print_body("get-marks {path}") }
+
 pub fn list_marks() { print_body("list-marks") }
 
 // Writes it to standard output as it arrives.

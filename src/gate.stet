@@ -5,8 +5,10 @@ import net
 import system
 import tasks
 import unix
+import xxh
 import ./audit { Outcome, Visit }
 import ./callers { Roster }
+import ./fingerprints { Fingerprint }
 import ./ledger
 import ./listing
 import ./paths { PaperPath }
@@ -35,6 +37,8 @@ table Refusal     | message: Str {
   denied          | "the file's permissions forbid it, or its path had a link in it just then"
   hard_link       | "the file has a second hard link"
   marks_name      | "marks need a file name with no / in it and no . at its start"
+  not_offered     | "no helper that this one waited for saved those marks in this run"
+  touched         | "those marks have been changed, removed or replaced since they were saved"
 }
 
 // Whether `visit` has the caller that was traced, and the request that was read.
@@ -56,6 +60,16 @@ spec fn is_one_step_down(name: [u8]) -> Bool {
   name.size > 0 and name[0] != '.' and not name.has('/')
 }
 
+spec fn is_paper_for(helper: Helper, opened: Str) -> Bool {
+  any PaperPath.parse(_) returned some(path) { path.text == opened and helper.may_read(path) }
+}
+
+// Whether these marks are on offer to this helper, from one that its own `after` line names.
+spec fn is_marks_for(helper: Helper, opened: Str) -> Bool {
+  ledger.find_on_offer(helper, opened) returned some(_)
+    and any line in helper.afters { opened.cut('/').0 == line.name }
+}
+
 // No file is one of two helpers' marks.
 pub proof fn marks_are_apart(path: [u8], mine: [u8], name: [u8], yours: [u8], other_name: [u8]) {
   require is_file_of(path, mine, name), is_file_of(path, yours, other_name)
@@ -63,17 +77,24 @@ pub proof fn marks_are_apart(path: [u8], mine: [u8], name: [u8], yours: [u8], ot
 }
 
 pub fn Gate.answer(self, take connection: net.Conn) {
-  // Only the paper that was asked for is opened, in the papers folder, and only if the rules give
-  // it to the helper that the caller was traced to.
+  // Only the file that was asked for is opened, and only if the rules give it to the helper that
+  // the caller was traced to.
   claim before io.Folder.open(folder, opened) {
-    identical(folder, @papers)
-      and any read_request(_) returned request { request.cut(' ') == ("get", opened) }
-      and any Roster.identify(_, _) returned caller {
-        caller.helper is some(helper)
-          and any PaperPath.parse(_) returned some(path) {
-            path.text == opened and helper.may_read(path)
+    any read_request(_) returned request {
+      any Roster.identify(_, _) returned caller {
+        caller.helper is some(helper) and match request.cut(' ') {
+          ("get", some(asked)) => {
+            identical(folder, @papers) and opened == asked and is_paper_for(helper, opened)
           }
+          ("get-marks", some(asked)) => {
+            identical(folder, @marks) and opened == asked and is_marks_for(helper, opened)
+          }
+          ("marks", some(name)) =>
+            identical(folder, @marks) and is_file_of(opened, helper.name, name)
+          else => false
+        }
       }
+    }
   }
 
   // The file that's sent is the one that was opened, and has no second name.
@@ -120,7 +141,7 @@ pub fn Gate.answer(self, take connection: net.Conn) {
   }
 
   // Nothing is handed over or saved until its grant is in the log, and no request goes unrecorded.
-  claim before Channel.send_file(_, _) { audit.record_grant returned _ }
+  claim before Channel.send_contents { audit.record_grant returned _ }
   claim before Channel.send_body(_, _) { audit.record_grant returned _ }
   claim before io.Folder.save_with { audit.record_grant returned _ }
   claim audit.record_grant returned _ or audit.record called
@@ -174,6 +195,9 @@ pub fn Gate.answer(self, take connection: net.Conn) {
     FileInfo.read_names,
     FileInfo.real_path_of,
     Channel.send_file,
+    Channel.send_contents,
+    fingerprints.stamp_at,
+    Fingerprint.matches,
     listing.papers_matching,
     io.Folder.make_folders,
     io.Folder.save_with,
@@ -249,6 +273,12 @@ fn Gate.serve(self, edit channel: Channel, visit: Visit) {
       @grant(channel, visit)
       channel.send_body(marks_list_body(offered))
     }
+    ("get-marks", some(path)) => {
+      saved = ledger.find_on_offer(helper, path) else fail Refusal.not_offered
+      file = @open_marks(path, saved)
+      @grant(channel, visit)
+      @send_marks(channel, file, path, saved)
+    }
     ("marks", some(name)) => {
       // A leading dot is for the temporary file of a save that's under way.
       if not paths.is_plain_name(name) or name.starts_with(".") { fail Refusal.marks_name }
@@ -323,22 +353,53 @@ fn Gate.has_kept_name(self, paper: io.File, path: PaperPath) -> Bool {
   }
 }
 
+fn Gate.open_marks(self, path: Str, saved: Fingerprint) -> io.File {
+  file = @marks.open(path) catch e {
+    match e.reason {
+      :link | :denied | :missing | :not_folder | :is_folder | :not_file => fail Refusal.touched
+      else => fail e
+    }
+  }
+
+  if not saved.matches(file) { fail Refusal.touched }
+  file
+}
+
+// Sends the closing line only if the bytes that were sent are those that were saved, and the file
+// is still in its place.
+fn Gate.send_marks(self, channel: Channel, file: io.File, path: Str, saved: Fingerprint) {
+  var hash = xxh.Xxh64.new()
+  channel.send_contents(file, piece => hash.add(piece))
+  if Fingerprint { stamp: fingerprints.stamp_at(@marks, path), checksum: hash.digest() } != saved {
+    Net.shutdown(channel.connection)
+    fail @marks.error(path, :changed)
+  }
+
+  channel.send_line("end")
+}
+
 // The marks go to a temporary file, which takes the name only when the whole body has come.
 fn Gate.save_marks(self, edit channel: Channel, helper: Helper, name: Str, take pending: Pending) {
   claim before io.Folder.save_with(durable: is_durable) { is_durable }
 
+  path = "{helper.name}/{name}"
   connection = channel.connection.id()
+  var hash = xxh.Xxh64.new()
   @marks.make_folders(helper.name)
-  @marks.save_with("{helper.name}/{name}", add => {
+  @marks.save_with(path, add => {
     claim if succeeds { Channel.receive_body returned _ }
 
     _ = tasks.cancel_when(
-      () => channel.receive_body(add),
+      () => channel.receive_body(piece => {
+        hash.add(piece)
+        add(piece)
+      }),
       () => pending.release_if_stalled(connection),
     )
   })
 
-  ledger.record(helper, name)
+  stamp = fingerprints.stamp_at(@marks, path)
+  ledger.record(helper, name, Fingerprint { stamp, checksum: hash.digest() })
 }
 
 // The marks are saved by now, so nothing that goes wrong here is reported as a failed request.

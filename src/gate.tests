@@ -547,3 +547,107 @@ test "`after` gives no papers, and `list` and `get` give no marks" {
   expect ask(:total, "list\n") == body("")
   expect ask(:total, each("get key.txt\n", "get scorer/m\n")) == refusal(:not_allowed)
 }
+
+test "a helper gets marks as they were last saved, and a save that's cut off changes nothing" {
+  save(:scorer, "ann", "first")
+  save(:scorer, "ann", "second")
+  _ = ask(:scorer, new_marks.bytes[..each(0..new_marks.size)])
+  start(:total)
+  expect ask(:total, "get-marks scorer/ann\n") == body("second")
+  expect logged().last() == "granted total get-marks scorer/ann"
+}
+
+test "any other marks are refused in the same words, whether or not they exist" {
+  for who in [Who.essays, :scorer, :total, :report] {
+    start(who)
+    save(who, "m", "7")
+  }
+
+  (who, path) = each(
+    (Who.total, "scorer/ann"),  // An earlier run's.
+    (:total, "scorer/none"),
+    (:total, "total/m"),
+    (:total, "essays/m"),
+    (:total, "report/m"),
+    (:report, "scorer/m"),  // It waits for the scorer only through another.
+    (:essays, "scorer/m"),
+    (:total, "scorer"),
+    (:total, "scorer//m"),
+    (:total, "scorer/./m"),
+    (:total, "scorer/../essays/m"),
+    (:total, "scorer/../../log"),
+    (:total, "key.txt"),
+    (:total, ""),
+  )
+
+  expect ask(who, "get-marks {path}\n") == refusal(:not_offered)
+  expect logged().last() == "refused {who} get-marks {path}"
+  expect ask(:stranger, "get-marks scorer/m\n") == refusal(:stranger)
+}
+
+// What a helper may do to the file marks/scorer/m by mistake.
+type Slip =
+  | edit_quietly
+  | append
+  | delete
+  | copy_over
+  | link_file
+  | link_folder
+  | make_folder
+  | remove_folder
+
+fn Slip.make(self) {
+  file: Path = "marks/scorer/m"
+  match self {
+    :edit_quietly => {
+      before = io.stat(file) else panic("the marks are there")
+      io.open_to_write(file).write_at(before.size - 1, "9")
+      file_details.set_times(file, before.modified, before.modified)
+      expect io.stat(file) == before
+    }
+    :append => io.open_to_write(file).add("0")
+    :delete => io.remove(file)
+    :copy_over => io.save(file, io.read(file))
+    :link_file => {
+      io.rename(file, "marks/moved")
+      file_details.make_symlink("../moved", file)
+    }
+    :link_folder => {
+      io.rename("marks/scorer", "marks/moved")
+      file_details.make_symlink("moved", "marks/scorer")
+    }
+    :make_folder => {
+      io.remove(file)
+      io.make_folders(file)
+    }
+    :remove_folder => io.remove_tree("marks/scorer")
+  }
+}
+
+test "marks that have been touched are still listed, but refused" {
+  save(:scorer, "m", "ann 7")
+  slip = each(Slip.all)
+  is_early = each(false, true)
+  if is_early { slip.make() }
+  start(:total)
+  if not is_early { slip.make() }
+  expect ask(:total, "list-marks\n") == body("scorer/m\n")
+  expect ask(:total, "get-marks scorer/m\n") == refusal(:touched)
+}
+
+test "marks that are touched after they're checked, and before they're all sent, have no end" {
+  save(:scorer, "m", "ann 7")
+  start(:total)
+  slip = each(Slip.all)
+  (reply, _) = tasks.all(
+    () => ask(:total, "get-marks scorer/m\n"),
+    () => semaphore.with_permit(audit.Turn, () => {
+      _ = tasks.sleep(1s)
+      slip.make()
+    }),
+  )
+
+  expect reply.starts_with("ok\n") and not reply.contains("end\n")
+  expect logged().last_items(2)
+    == ["granted total get-marks scorer/m", "failed total get-marks scorer/m"]
+}

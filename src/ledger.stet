@@ -1,9 +1,10 @@
 // The marks that have been saved in this run, and which of them each helper is offered.
 import system
+import ./fingerprints { Fingerprint }
 import ./rules { Helper }
 
 // One helper's marks, by name. An offer shares them, and a later save changes only a copy.
-type Marks = Frozen<Set<Text>>
+type Marks = Frozen<Map<Text, Fingerprint>>
 
 shared port Ledger = Book { add, offer, offered }
 
@@ -12,10 +13,10 @@ default Ledger = Book {}
 // `saved` goes by sender, and `offers` by reader and sender.
 type Book { saved: Map<Text, Marks> = Map(), offers: Map<(Text, Text), Marks> = Map() }
 
-fn no_marks() -> Marks { Frozen.of(Set()) }
+fn no_marks() -> Marks { Frozen.of(Map()) }
 
-fn Book.add(edit self, sender: Str, name: Str) {
-  _ = @saved.get_or_insert(sender, no_marks()).edit_value(marks => marks.add(name))
+fn Book.add(edit self, sender: Str, name: Str, saved: Fingerprint) {
+  @saved.get_or_insert(sender, no_marks()).edit_value(marks => { marks[name] = saved })
 }
 
 fn Book.offer(edit self, reader: Text, sender: Text) {
@@ -26,7 +27,9 @@ fn Book.offered(self, reader: Text, sender: Text) -> Marks {
   @offers.get((reader, sender)) else no_marks()
 }
 
-pub fn record(sender: Helper, name: Str) { Ledger.add(sender.name, name) }
+pub fn record(sender: Helper, name: Str, saved: Fingerprint) {
+  Ledger.add(sender.name, name, saved)
+}
 
 // Fixes what a helper is offered, as it starts.
 pub fn make_offer(reader: Helper) {
@@ -41,4 +44,11 @@ pub fn paths_on_offer(reader: Helper) -> List<Text> {
   })
 
   paths.sorted_by(path => system.raw_name_bytes(path))
+}
+
+// Looks up HELPER/NAME among what a helper is offered.
+pub fn find_on_offer(reader: Helper, path: Str) -> Fingerprint? {
+  (sender, some(name)) = path.cut('/') else return none
+  if not reader.afters.any(line => line.name == sender) { return none }
+  Ledger.offered(reader.name, sender).get(name)
 }

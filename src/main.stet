@@ -16,6 +16,7 @@ type Command =
   | get(path: Text)  // in a helper: print a paper
   | marks(name: Text, file: cli.File)  // in a helper: save a file of marks under that name
   | list_marks  // in a helper: print HELPER/NAME for the marks of those that it waited for
+  | get_marks(path: Text)  // in a helper: print the marks at one of those paths
 
 data Run {
   rules: cli.File,    // the helpers, and what each may read
@@ -69,6 +70,7 @@ fn main() -> u8 {
       :get(path) => client.get(path)
       :marks(name, file) => client.send_marks(name, file.path())
       :list_marks => client.list_marks()
+      :get_marks(path) => client.get_marks(path)
     }
   } catch e {
     return match e {

@@ -607,6 +607,7 @@ test "the client succeeds only once the gatekeeper's whole reply has come" {
     (arguments, reply) = each(
       ("get key.txt", "ok\n4\nend\nend\n"),
       ("list", "ok\n2\na\nend\n"),
+      ("get-marks a/m", "ok\n1\n7end\n"),
       ("list-marks", "ok\n4\na/m\nend\n"),
       ("marks ann papers/key.txt", "ok\nok\n"),
     )

@@ -43,9 +43,18 @@ pub fn Channel.send_line(self, line: Str) {
 
 pub fn Channel.send_body(self, body: [u8]) { @send(concat(["{body.size}\n", body, "end\n"])) }
 
-// Sends the closing line only if the file didn't change, so a mix of two versions isn't accepted,
-// and only if its size was right, which in /proc or on a mounted drive it may not be.
 pub fn Channel.send_file(self, file: io.File) {
+  claim before Channel.send_contents(_, sent, _) { identical(sent, file) }
+  claim never uses files except [Channel.send_contents]
+
+  @send_contents(file, _ => {})
+  @send_line("end")
+}
+
+// Sends a body up to its closing line, and shows each piece to `see`. It fails if the file changed,
+// so a mix of two versions isn't accepted, or if its size was wrong, as in /proc or on a mounted
+// drive it may be.
+pub fn Channel.send_contents(self, file: io.File, see: fn([u8])) {
   // No other file is read.
   claim before io.File.read_with(source) { identical(source, file) }
   claim before io.File.read_at(source, _, _) { identical(source, file) }
@@ -62,6 +71,7 @@ pub fn Channel.send_file(self, file: io.File) {
       @send_line("{size}")
       var left: Int = size, beyond: [u8; 1] = [0]
       file.read_with(max_bytes: size, chunk => {
+        see(chunk)
         @send(chunk)
         left -= chunk.size
       })
@@ -74,8 +84,6 @@ pub fn Channel.send_file(self, file: io.File) {
     Net.shutdown(@connection)  // Anything that followed would be taken for the rest of the file.
     fail e
   }
-
-  @send_line("end")
 }
 
 fn Channel.wait_for_more(edit self) {
