@@ -11,11 +11,18 @@ import ./wire { Broken }
 pub data Stamp { stat: system.Stat, created: Int? }
 
 // A stamp misses a change that's quick or that puts the time back, and a checksum misses a copy.
-// `stamp` is none if the file was gone as soon as it was saved.
+// `stamp` is none if the file couldn't be looked at after its save, and then the checksum decides.
 pub data Fingerprint { stamp: Stamp?, checksum: u64 }
 
-pub fn stamp_of(file: io.File) -> Stamp {
-  created = if FileInfo.id_of(file.handle) is :ok(identity) { identity.created } else { none }
+pub fn Fingerprint.allows(self, stamp: Stamp) -> Bool { @stamp is none or @stamp == stamp }
+
+fn stamp_of(file: io.File) -> Stamp {
+  created = match FileInfo.id_of(file.handle) {
+    :ok(identity) => identity.created
+    :unsupported => none
+    :failed(reason) => fail file.error(reason)
+  }
+
   Stamp { stat: file.stat(), created }
 }
 
@@ -27,7 +34,7 @@ pub fn stamp_at(folder: io.Folder, path: Str) -> Stamp? {
 // Reads the whole file, and lets other requests be answered meanwhile.
 pub fn Fingerprint.matches(self, file: io.File) -> Bool {
   stamp = stamp_of(file)
-  if stamp != @stamp { return false }
+  if not @allows(stamp) { return false }
   var hash = xxh.Xxh64.new()
   file.read_with(max_bytes: stamp.stat.size, chunk => {
     if not tasks.yield_now() { fail Broken.stopped }

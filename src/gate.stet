@@ -370,7 +370,8 @@ fn Gate.open_marks(self, path: Str, saved: Fingerprint) -> io.File {
 fn Gate.send_marks(self, channel: Channel, file: io.File, path: Str, saved: Fingerprint) {
   var hash = xxh.Xxh64.new()
   channel.send_contents(file, piece => hash.add(piece))
-  if Fingerprint { stamp: fingerprints.stamp_at(@marks, path), checksum: hash.digest() } != saved {
+  is_in_place = fingerprints.stamp_at(@marks, path) is some(stamp) and saved.allows(stamp)
+  if not is_in_place or hash.digest() != saved.checksum {
     Net.shutdown(channel.connection)
     fail @marks.error(path, :changed)
   }
@@ -384,7 +385,7 @@ fn Gate.save_marks(self, edit channel: Channel, helper: Helper, name: Str, take 
 
   path = "{helper.name}/{name}"
   connection = channel.connection.id()
-  var hash = xxh.Xxh64.new()
+  var hash = xxh.Xxh64.new(), turn: ledger.Turn? = none
   @marks.make_folders(helper.name)
   @marks.save_with(path, add => {
     claim if succeeds { Channel.receive_body returned _ }
@@ -396,10 +397,13 @@ fn Gate.save_marks(self, edit channel: Channel, helper: Helper, name: Str, take 
       }),
       () => pending.release_if_stalled(connection),
     )
+
+    turn = ledger.wait_for_turn(path) else fail Broken.stopped
   })
 
   stamp = fingerprints.stamp_at(@marks, path)
-  ledger.record(helper, name, Fingerprint { stamp, checksum: hash.digest() })
+  saved = Fingerprint { stamp, checksum: hash.digest() }
+  ledger.record(helper, name, saved, turn else panic("a save goes through only in its turn"))
 }
 
 // The marks are saved by now, so nothing that goes wrong here is reported as a failed request.

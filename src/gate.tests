@@ -651,3 +651,22 @@ test "marks that are touched after they're checked, and before they're all sent,
   expect logged().last_items(2)
     == ["granted total get-marks scorer/m", "failed total get-marks scorer/m"]
 }
+
+test "of marks that come at once under one name, those that stay on the disk are on offer" {
+  gate = new_gate()
+  replies = simulate(() => tasks.map_index(3, n => gate.ask(:scorer, "marks m\n1\n{n}end\n")))
+  start(:total)
+  reply = gate.ask(:total, "get-marks scorer/m\n")
+  if replies.all(each_reply => each_reply == "ok\nok\n") {
+    expect reply == body(io.read_text("marks/scorer/m"))
+  }
+}
+
+test "marks that couldn't be looked at after their save are judged by their bytes" {
+  FileInfo.id_of.answer_next(:failed(:other))
+  save(:scorer, "m", "ann 7")
+  start(:total)
+  expect ask(:total, "get-marks scorer/m\n") == body("ann 7")
+  Slip.edit_quietly.make()
+  expect ask(:total, "get-marks scorer/m\n") == refusal(:touched)
+}

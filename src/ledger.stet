@@ -1,5 +1,6 @@
 // The marks that have been saved in this run, and which of them each helper is offered.
 import system
+import tasks
 import ./fingerprints { Fingerprint }
 import ./rules { Helper }
 
@@ -27,7 +28,8 @@ fn Book.offered(self, reader: Text, sender: Text) -> Marks {
   @offers.get((reader, sender)) else no_marks()
 }
 
-pub fn record(sender: Helper, name: Str, saved: Fingerprint) {
+// Records a save, and ends its turn.
+pub fn record(sender: Helper, name: Str, saved: Fingerprint, take _turn: Turn) {
   Ledger.add(sender.name, name, saved)
 }
 
@@ -51,4 +53,41 @@ pub fn find_on_offer(reader: Helper, path: Str) -> Fingerprint? {
   (sender, some(name)) = path.cut('/') else return none
   if not reader.afters.any(line => line.name == sender) { return none }
   Ledger.offered(reader.name, sender).get(name)
+}
+
+// Saves of one path take turns from the end of their bodies until they're recorded. Otherwise the
+// last to be recorded might not be the one whose file stayed.
+pub unique type Turn { path: Text, id: Int } cleanup Turns.leave(path, id)
+
+const turn_came = tasks.Notify.new()
+
+shared port Turns = Queues { join, leave, is_first }
+
+default Turns = Queues {}
+
+type Queues { by_path: Map<Text, List<Int>> = Map(), last_id: Int = 0 }
+
+fn Queues.join(edit self, path: Str) -> Int {
+  @last_id += 1
+  @by_path.get_or_insert(path, []).push(@last_id)
+  @last_id
+}
+
+fn Queues.leave(edit self, path: Str, id: Int) {
+  edit queue = @by_path.get(path) else return
+  queue.retain(other => other != id)
+  if queue.first() is some(next) {
+    turn_came.derive(next).wake_all()
+  } else {
+    _ = @by_path.swap_remove(path)
+  }
+}
+
+fn Queues.is_first(self, path: Str, id: Int) -> Bool { @by_path.get(path)?.first() == id }
+
+// Returns none if the task is canceled first.
+pub fn wait_for_turn(path: Str) -> Turn? {
+  turn = Turn { path, id: Turns.join(path) }
+  has_come = turn_came.derive(turn.id).wait_until(forever, () => Turns.is_first(path, turn.id))
+  if has_come { turn } else { none }
 }
