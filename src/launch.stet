@@ -13,6 +13,10 @@ import ./rules { Helper, HelperName }
 // How long a helper has to clean up, between SIGTERM and SIGKILL.
 const grace = 3s
 
+// A signal takes a moment to cancel the work, so one that comes just before a helper ends may be
+// noticed just after.
+const time_to_notice_signal = 10ms
+
 // Dropping it kills the helper, along with all that it started.
 pub type Running { name: HelperName, child: exec.Child }
 
@@ -92,9 +96,9 @@ fn first_that_failed(helper: Helper) -> Text? {
 
 // Starts a helper while callers are being answered. Returns none if the run is ending.
 fn start_in_turn(helper: Helper, settings: [exec.EnvVar]) -> Running? {
+  _ = tasks.sleep(time_to_notice_signal)
   semaphore.with_permit(callers.Turn, () => {
-    // A signal that has come is only noticed at a wait.
-    if tasks.sleep(0s) is not :woke or progress.failure_to_start() is not none { return none }
+    if tasks.is_canceled() or progress.failure_to_start() is not none { return none }
     some(start(helper, settings)) catch e {
       progress.give_up(e)
       none
