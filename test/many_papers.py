@@ -19,6 +19,9 @@ helper checker
   # read resits/
 """ + "".join(f"  read {folder}/q1.txt\n" for folder in CANDIDATES[-500:])
 
+SHUT_AND_LIST = 'chmod 100 papers/scripts/0000; "$GATEKEEPER" list; echo $?'
+WAITING = "helper total\nrun echo total\nafter checker\n"
+
 
 def obey_modes():
     if os.geteuid() == 0:
@@ -41,6 +44,14 @@ def main():
     assert ended.returncode == 0, ended.stderr
     assert ended.stdout.splitlines() == [f"{folder}/q1.txt" for folder in CANDIDATES]
 
+    # A folder that's shut during the run fails it, though the helper ignores its list's failure.
+    write("rules", RULES.replace('"$GATEKEEPER" list', SHUT_AND_LIST) + WAITING)
+    ended = run("results")
+    os.chmod("papers/scripts/0000", 0o700)
+    assert (ended.returncode, ended.stdout) == (1, "3\n"), ended
+    assert "total was skipped, since checker didn't succeed" in ended.stderr, ended.stderr
+
+    write("rules", RULES)
     for link in LINKS:
         os.symlink("0001", f"papers/{link}")
     os.chmod("papers/scripts/0000", 0o100)
