@@ -106,6 +106,22 @@ pub fn Gate.answer(self, take connection: net.Conn) {
       and any FileInfo.real_path_of(named) returned :ok(_) { identical(named, sent.handle) }
   }
 
+  // Marks are sent only from the file that was opened, and are checked against those on offer.
+  claim before Gate.send_marks(_, _, sent, _, saved) {
+    any io.Folder.open(_, _) returned file { identical(file, sent) }
+      and ledger.find_on_offer returned some(saved)
+      and any Fingerprint.matches(expected, file) returned true {
+        expected == saved and identical(file, sent)
+      }
+  }
+
+  claim never uses Channel.send_contents except [Channel.send_file, Gate.send_marks]
+
+  // Only marks that have been saved are recorded, under their own sender and name.
+  claim before ledger.record(sender, name, _, _) {
+    any io.Folder.save_with(_, saved) returned _ { is_file_of(saved, sender.name, name) }
+  }
+
   // Its name is looked for after its links are counted, so the name that was counted is that one.
   claim before FileInfo.real_path_of(named) {
     any file_details.metadata_of<io.File>(file) returned _ { identical(file.handle, named) }
@@ -368,6 +384,9 @@ fn Gate.open_marks(self, path: Str, saved: Fingerprint) -> io.File {
 // Sends the closing line only if the bytes that were sent are those that were saved, and the file
 // is still in its place.
 fn Gate.send_marks(self, channel: Channel, file: io.File, path: Str, saved: Fingerprint) {
+  claim before Channel.send_contents(_, sent, _) { identical(sent, file) }
+  claim if succeeds { xxh.Xxh64.digest returned saved.checksum }
+
   var hash = xxh.Xxh64.new()
   channel.send_contents(file, piece => hash.add(piece))
   is_in_place = fingerprints.stamp_at(@marks, path) is some(stamp) and saved.allows(stamp)

@@ -18,14 +18,18 @@ const grace = 3s
 const time_to_notice_signal = 10ms
 
 // Dropping it kills the helper, along with all that it started.
-pub type Running { name: HelperName, child: exec.Child }
+pub type Running { pub readonly name: HelperName, child: exec.Child }
 
 // The helpers that have started, and why the next one couldn't, if the launch was cut short.
 pub data Launch { running: List<Running>, failure: error.Error? }
 
+pub spec fn is_ready(helper: Helper) -> Bool {
+  every line in helper.afters { progress.wait_for_outcome(line.name) returned :succeeded }
+}
+
 // Starts all the helpers that wait for no other.
 pub fn start_all(helpers: [Helper], settings: [exec.EnvVar]) -> Launch {
-  claim before Enrolled.add(entry) { helpers.has(entry.helper) }
+  claim before start(helper, _) { helpers.has(helper) and helper.afters.is_empty() }
 
   var running = List<Running>()
   for helper in helpers {
@@ -38,6 +42,12 @@ pub fn start_all(helpers: [Helper], settings: [exec.EnvVar]) -> Launch {
 
 // Starts a helper, and puts it on the roster.
 fn start(helper: Helper, settings: [exec.EnvVar]) -> Running {
+  claim if succeeds { result.name == helper.name }
+  claim before Enrolled.add(entry) { entry.helper == helper }
+
+  // What it's offered is fixed before it can ask.
+  claim before spawn(_, _) { ledger.make_offer(helper) called }
+
   ledger.make_offer(helper)
   child = spawn(helper, settings)
 
@@ -63,16 +73,36 @@ fn spawn(helper: Helper, settings: [exec.EnvVar]) -> exec.Child {
 // Waits for those that are running, and starts or skips the rest. Returns whether they all
 // succeeded. If the task is canceled, it stops those that are running, and starts no more.
 pub fn finish_all(helpers: [Helper], running: [Running], settings: [exec.EnvVar]) -> Bool {
+  // Those that start_all has started aren't started again.
+  claim before start(helper, _) {
+    helpers.has(helper) and not helper.afters.is_empty() and is_ready(helper)
+  }
+
+  claim if result {
+    every helper in helpers { progress.wait_for_outcome(helper.name) returned :succeeded }
+  }
+
   waiting = helpers.filter(helper => not helper.afters.is_empty())
   _ = tasks.all(
     () => tasks.map(running, helper => progress.settle(helper.name, helper.finish())),
     () => tasks.map(waiting, helper => progress.settle(helper.name, run_or_skip(helper, settings))),
   )
 
-  helpers.all(helper => progress.wait_for_outcome(helper.name) is :succeeded)
+  for at, helper in helpers {
+    invariant every earlier in helpers[..at] {
+      progress.wait_for_outcome(earlier.name) returned :succeeded
+    }
+
+    if progress.wait_for_outcome(helper.name) is not :succeeded { return false }
+  }
+
+  true
 }
 
 fn run_or_skip(helper: Helper, settings: [exec.EnvVar]) -> Outcome {
+  claim start.calls.size <= 1
+  claim before start(started, _) { started == helper and is_ready(helper) }
+
   if first_that_failed(helper) is some(name) {
     Log.line("gatekeeper: {helper.name} was skipped, since {name} didn't succeed")
     return :skipped
@@ -84,8 +114,16 @@ fn run_or_skip(helper: Helper, settings: [exec.EnvVar]) -> Outcome {
 
 // Waits for all those that it names, and returns the first that didn't succeed.
 fn first_that_failed(helper: Helper) -> Text? {
+  claim if result is none { is_ready(helper) }
+
   var first: Text? = none
-  for line in helper.afters {
+  for at, line in helper.afters {
+    invariant if first is none {
+      every earlier in helper.afters[..at] {
+        progress.wait_for_outcome(earlier.name) returned :succeeded
+      }
+    }
+
     if progress.wait_for_outcome(line.name) is not :succeeded and first is none {
       first = line.name
     }
@@ -109,6 +147,13 @@ fn start_in_turn(helper: Helper, settings: [exec.EnvVar]) -> Running? {
 }
 
 fn Running.finish(self) -> Outcome {
+  claim if result is :succeeded {
+    any exec.wait_for_end(child) returned :exited(0) { identical(child, @child) }
+      and listing.had_papers_hidden(@name) returned false
+  }
+
+  claim before listing.had_papers_hidden(_) { progress.finish_requests(@name) returned _ }
+
   has_exited_well = @wait()
   progress.finish_requests(@name)
   if has_exited_well and not listing.had_papers_hidden(@name) { :succeeded } else { :failed }

@@ -17,6 +17,11 @@ type Book { saved: Map<Text, Marks> = Map(), offers: Map<(Text, Text), Marks> = 
 fn no_marks() -> Marks { Frozen.of(Map()) }
 
 fn Book.add(edit self, sender: Str, name: Str, saved: Fingerprint) {
+  claim @saved.get(sender) is some(marks) and marks.get(name) == saved
+
+  // A save changes no offer that has been made.
+  claim identical(@offers, old @offers)
+
   @saved.get_or_insert(sender, no_marks()).edit_value(marks => { marks[name] = saved })
 }
 
@@ -50,6 +55,13 @@ pub fn paths_on_offer(reader: Helper) -> List<Text> {
 
 // Looks up HELPER/NAME among what a helper is offered.
 pub fn find_on_offer(reader: Helper, path: Str) -> Fingerprint? {
+  claim if result is some(saved) {
+    path.cut('/') is (sender, some(name))
+      and any Ledger.offered(to, from) returned marks {
+        to == reader.name and from == sender and marks.get(name) == saved
+      }
+  }
+
   (sender, some(name)) = path.cut('/') else return none
   if not reader.afters.any(line => line.name == sender) { return none }
   Ledger.offered(reader.name, sender).get(name)

@@ -97,7 +97,11 @@ pub fn paths_that_hid_papers() -> List<Text> {
   Hiding.all()
 }
 
-pub fn had_papers_hidden(helper: Str) -> Bool { Hiding.has_helper(helper) }
+pub fn had_papers_hidden(helper: Str) -> Bool {
+  claim Hiding.has_helper(helper) returned result
+
+  Hiding.has_helper(helper)
+}
 
 // The answer to `list`. What it has to leave out is reported, and remembered if that hides papers.
 pub fn papers_matching(papers: io.Folder, patterns: [Pattern], helper: Str) -> List<PaperPath> {
@@ -105,16 +109,18 @@ pub fn papers_matching(papers: io.Folder, patterns: [Pattern], helper: Str) -> L
     every path in result { patterns.any(pattern => pattern.matches(path)) }
   }
 
-  // It gives all that the walk found, and remembers whatever hid papers from any one of the lines.
+  // It gives all that the walk found.
   claim if succeeds {
     any survey(folder, walked) returned found {
-      identical(folder, papers)
-        and walked == patterns
-        and result == found.papers
-        and every obstacle in found.obstacles {
-          patterns.all(pattern => not obstacle.hides_papers_from(pattern))
-            or Hiding.add(obstacle.path, helper) called
-        }
+      identical(folder, papers) and walked == patterns and result == found.papers
+    }
+  }
+
+  // It remembers whatever hid papers from any one of the lines, even if the list then fails.
+  claim after survey(_, _) returned found {
+    every obstacle in found.obstacles {
+      patterns.all(pattern => not obstacle.hides_papers_from(pattern))
+        or Hiding.add(obstacle.path, helper) called
     }
   }
 

@@ -56,6 +56,11 @@ fn Board.end(edit self, helper: Str) {
 fn Board.has_ended(self, helper: Str) -> Bool { @ended.has(helper) }
 
 fn Board.settle(edit self, helper: Str, outcome: Outcome) {
+  claim @outcomes.get(helper) == outcome
+  claim every other: Text {
+    other == helper or @outcomes.get(other) == (old @outcomes).get(other)
+  }
+
   @outcomes[helper] = outcome
   changed.derive_from_text(helper).wake_all()
 }
@@ -98,6 +103,8 @@ pub fn settle(helper: Str, outcome: Outcome) { Progress.settle(helper, outcome) 
 
 // Waits until that helper has ended or been skipped.
 pub fn wait_for_outcome(helper: Str) -> Outcome {
+  claim Progress.outcome_of(helper) returned some(result)
+
   wait_for(helper, () => Progress.outcome_of(helper) is not none)
   Progress.outcome_of(helper) else panic("a wait that can't be canceled ends with an outcome")
 }

@@ -50,6 +50,25 @@ pub fn run(rules_file: Path, papers_folder: Path, results: Path) -> Bool {
     any load_rules(file) returned exam { identical(file, rules_file) and exam.helpers.has(helper) }
   }
 
+  // No helper starts before all those it names have succeeded.
+  claim before launch.start(helper, _) { launch.is_ready(helper) }
+  claim never uses exec.start except [launch.start]
+  claim never uses Enrolled.add except [launch.start]
+
+  // It succeeds only if every helper in the rules did.
+  claim if succeeds and result {
+    any load_rules(_) returned exam {
+      every helper in exam.helpers { progress.wait_for_outcome(helper.name) returned :succeeded }
+    }
+  }
+
+  // A helper counts as having succeeded only if it was started, and then seen to succeed.
+  claim before progress.settle(name, outcome) {
+    if outcome is :succeeded {
+      any launch.Running.finish(running) returned :succeeded { running.name == name }
+    }
+  }
+
   // Nothing is started or written unless these helpers passed the check, in these papers.
   claim before launch_and_serve(exam, papers, _) {
     any check.find_problems(helpers, folder) returned problems {
@@ -68,7 +87,7 @@ pub fn run(rules_file: Path, papers_folder: Path, results: Path) -> Bool {
   claim before listing.papers_matching(_, _, _) { listing.paths_that_hid_papers never called }
 
   // No helper starts on a kernel that can't confirm a caller.
-  claim before launch.start_all(_, _) { Kernel.is_caller_alive returned true }
+  claim before launch_and_serve(_, _, _) { Kernel.is_caller_alive returned true }
 
   // Once it's listening, every way out looks for callers.
   claim after net.listen_at(_) returned _ { Net.accept called }
@@ -94,6 +113,10 @@ pub fn run(rules_file: Path, papers_folder: Path, results: Path) -> Bool {
 
 fn launch_and_serve(exam: Rules, take papers: io.Folder, results: Path) -> Bool {
   claim before launch.start_all(helpers, _) { helpers == exam.helpers }
+  claim before launch.start(helper, _) { exam.helpers.has(helper) and launch.is_ready(helper) }
+  claim if succeeds and result {
+    every helper in exam.helpers { progress.wait_for_outcome(helper.name) returned :succeeded }
+  }
 
   io.make_private_folders(results)
   _lock = io.lock("{results}/", 0s) catch io.Error { reason: :busy, .. } {
