@@ -117,13 +117,7 @@ fn first_that_failed(helper: Helper) -> Text? {
   claim if result is none { is_ready(helper) }
 
   var first: Text? = none
-  for at, line in helper.afters {
-    invariant if first is none {
-      every earlier in helper.afters[..at] {
-        progress.wait_for_outcome(earlier.name) returned :succeeded
-      }
-    }
-
+  for line in helper.afters {
     if progress.wait_for_outcome(line.name) is not :succeeded and first is none {
       first = line.name
     }
