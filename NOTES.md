@@ -1,7 +1,7 @@
 # Notes
 
 ## Open questions
-None.
+- What should `--only total` do when total has an `after` line for a helper that's left out? The ticket doesn't say. That one may not start, and rules 10 and 11 forbid starting total without it or on its older marks. So total is skipped, its marks stay, and the run exits with 1. To make a new total, name all that it waits for too. Making one from an earlier run's marks would need you to change those two rules.
 
 ## Rules that must always hold
 1. A helper gets only the papers that my rules give it.
@@ -10,16 +10,18 @@ None.
 4. Marks are saved whole or not at all. A helper that dies while sending leaves the earlier marks intact.
 5. A helper can't write over another helper's marks.
 6. Every grant and refusal is in the log, and nothing is handed over or saved before its grant is.
-7. No helper starts unless every `read` line gave a paper, and had none hidden from it, when it was checked.
+7. No helper starts unless every `read` line gave a paper, and had none hidden from it, when it was checked. With `--only`, that's the lines of the helpers that I named.
 8. A run that the check stops leaves my marks and my log exactly as they were.
 9. A run in which a link, a name or a folder that can't be listed hid a helper's papers from `list` never exits with 0.
 10. What a helper gets as another's marks is exactly what that one saved in this run, and it gets them only if its own `after` line names that one.
 11. No helper starts before all those it names have succeeded, and none starts twice.
-12. A run exits with 0 only if every helper in the rules ran and succeeded.
+12. A run exits with 0 only if every helper in the rules ran and succeeded. With `--only`, that's every helper that I named.
+13. A helper that's left out never starts, and the gatekeeper leaves its marks exactly as they were.
 
 ## Other rules that a user would notice
 - The rules are read once, at the start. A mistake in their form stops the run before any helper starts, and is reported alone, ahead of the check. Mistakes within a line or a helper come first, then the first `after` line that names no helper, and then the first that's part of a circle.
-- If a helper can't be started, even one that has waited for others, the run ends as it does at a signal, and exits with 2. It doesn't begin unless the hard limit on open files is at least 36, and 3 more for each helper, whether or not it waits.
+- An `--only` that names no helper is reported alone, ahead of everything but a mistake in the rules. It takes one whole name, and one that begins with a dash is written `--only=-NAME`.
+- If a helper can't be started, even one that has waited for others, the run ends as it does at a signal, and exits with 2. It doesn't begin unless the hard limit on open files is at least 36, and 3 more for each helper that isn't left out, whether or not it waits.
 - The papers and results folders can't be inside one another, and only one run at a time can use a results folder. A new results folder is private to the author.
 - The socket is in the results folder, so a relative `--results` of over about 90 bytes stops the run. An absolute one works, though a helper that connects by itself may then need a shorter path.
 - Helpers run in the author's working folder, with the author's output and variables, apart from those that begin with STET_, and with no input. When a helper ends, whatever it left running is killed.
