@@ -27,6 +27,12 @@ pub spec fn is_ready(helper: Helper) -> Bool {
   every line in helper.afters { progress.wait_for_outcome(line.name) returned :succeeded }
 }
 
+// A helper that's left out hasn't succeeded in this run, so any that waits for it is skipped.
+pub fn leave_out(helper: Helper) {
+  Log.line("gatekeeper: {helper.name} was left out")
+  progress.settle(helper.name, :left_out)
+}
+
 // Starts all the helpers that wait for no other.
 pub fn start_all(helpers: [Helper], settings: [exec.EnvVar]) -> Launch {
   claim before start(helper, _) { helpers.has(helper) and helper.afters.is_empty() }

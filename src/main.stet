@@ -22,12 +22,16 @@ data Run {
   rules: cli.File,    // the helpers, and what each may read
   papers: cli.File,   // the folder of exam files
   results: cli.File,  // the folder for the marks and the log
+  only: List<Text>,   // run this helper, and leave out those that no --only names
 }
 
 Command is cli.Cli
 
 Run is cli.Cli {
-  rules as "--rules FILE", papers as "--papers FOLDER", results as "--results FOLDER"
+  rules as "--rules FILE",
+  papers as "--papers FOLDER",
+  results as "--results FOLDER",
+  only as "--only NAME"
 }
 
 // A signal cancels the work, which then has this long to stop the helpers and finish the log.
@@ -39,6 +43,7 @@ fn run(options: Run) -> u8 {
       options.rules.path(),
       options.papers.path(),
       options.results.path(),
+      options.only,
     ) catch e {
       match e {
         session.Problems(problems) => for message in problems.messages {

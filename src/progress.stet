@@ -9,7 +9,7 @@ const time_to_stall = 200ms
 const changed = tasks.Notify.new()
 const gave_up = tasks.Notify.new()
 
-pub type Outcome = succeeded | failed | skipped
+pub type Outcome = succeeded | failed | skipped | left_out
 
 shared port Progress = Board {
   begin_request,
@@ -101,7 +101,7 @@ pub fn finish_requests(helper: Str) {
 
 pub fn settle(helper: Str, outcome: Outcome) { Progress.settle(helper, outcome) }
 
-// Waits until that helper has ended or been skipped.
+// Waits until that helper has ended, or been skipped or left out.
 pub fn wait_for_outcome(helper: Str) -> Outcome {
   claim Progress.outcome_of(helper) returned some(result)
 

@@ -16,7 +16,8 @@ import ./kernel { Kernel }
 import ./launch { Launch }
 import ./listing
 import ./progress
-import ./rules { Mistake, Rules }
+import ./rules { Helper, Mistake, Rules }
+import ./selection { Selection }
 
 // After the last helper ends, this is the time to finish the requests that aren't waited for.
 const last_call = 200ms
@@ -36,9 +37,9 @@ const max_requests = 8192
 // The check of the `read` lines has stopped the run.
 pub data Problems { messages: List<LogLine> }
 
-// Returns whether every helper ran and succeeded, every entry was logged, and no list had papers
-// hidden from it.
-pub fn run(rules_file: Path, papers_folder: Path, results: Path) -> Bool {
+// Runs the helpers that `only` names, or all of them if it's empty. Returns whether each of those
+// ran and succeeded, every entry was logged, and no list had papers hidden from it.
+pub fn run(rules_file: Path, papers_folder: Path, results: Path, only: [Text]) -> Bool {
   // The gate serves the author's papers folder, to the helpers in the author's rules.
   claim before serve(gate, _, _, _) {
     any io.Folder.open_to_read(path) returned papers {
@@ -55,8 +56,8 @@ pub fn run(rules_file: Path, papers_folder: Path, results: Path) -> Bool {
   claim never uses exec.start except [launch.start]
   claim never uses Enrolled.add except [launch.start]
 
-  // It succeeds only if every helper in the rules did.
-  claim if succeeds and result {
+  // Without `--only`, it succeeds only if every helper in the rules did.
+  claim if succeeds and result and only.is_empty() {
     any load_rules(_) returned exam {
       every helper in exam.helpers { progress.wait_for_outcome(helper.name) returned :succeeded }
     }
@@ -70,9 +71,9 @@ pub fn run(rules_file: Path, papers_folder: Path, results: Path) -> Bool {
   }
 
   // Nothing is started or written unless these helpers passed the check, in these papers.
-  claim before launch_and_serve(exam, papers, _) {
+  claim before launch_and_serve(launched, papers, _) {
     any check.find_problems(helpers, folder) returned problems {
-      problems.is_empty() and helpers == exam.helpers and identical(folder, papers)
+      problems.is_empty() and helpers == launched and identical(folder, papers)
     }
   }
 
@@ -93,29 +94,32 @@ pub fn run(rules_file: Path, papers_folder: Path, results: Path) -> Bool {
   claim after net.listen_at(_) returned _ { Net.accept called }
 
   exam = load_rules(rules_file)
+  Selection { chosen, left_out } = Selection.of(exam.helpers, only)
   check_kernel()
-  check_files(exam.helpers.size)
+  check_files(chosen.size)
   papers = io.Folder.open_to_read(papers_folder)
   if io.is_within(results, papers_folder) or io.is_within(papers_folder, results) {
     fail error.other("the papers and the results need separate folders, neither inside the other")
   }
 
-  problems = check.find_problems(exam.helpers, papers)
+  problems = check.find_problems(chosen, papers)
   if not problems.is_empty() {
     fail Problems { messages: problems.map(problem => describe(rules_file, problem)) }
   }
 
+  for helper in left_out { launch.leave_out(helper) }
+
   with Enrolled = Enrollment(Roster { gatekeeper_pid: Process.pid() }),
       callers.Turn = semaphore.Semaphore.new(1) {
-    launch_and_serve(exam, papers, results)
+    launch_and_serve(chosen, papers, results)
   }
 }
 
-fn launch_and_serve(exam: Rules, take papers: io.Folder, results: Path) -> Bool {
-  claim before launch.start_all(helpers, _) { helpers == exam.helpers }
-  claim before launch.start(helper, _) { exam.helpers.has(helper) and launch.is_ready(helper) }
+fn launch_and_serve(helpers: [Helper], take papers: io.Folder, results: Path) -> Bool {
+  claim before launch.start_all(launched, _) { launched == helpers }
+  claim before launch.start(helper, _) { helpers.has(helper) and launch.is_ready(helper) }
   claim if succeeds and result {
-    every helper in exam.helpers { progress.wait_for_outcome(helper.name) returned :succeeded }
+    every helper in helpers { progress.wait_for_outcome(helper.name) returned :succeeded }
   }
 
   io.make_private_folders(results)
@@ -129,9 +133,9 @@ fn launch_and_serve(exam: Rules, take papers: io.Folder, results: Path) -> Bool 
   listener = net.listen_at(socket)
 
   // Nothing is accepted until the first helpers are on the roster, so an early caller just waits.
-  Launch { running, failure } = launch.start_all(exam.helpers, settings)
+  Launch { running, failure } = launch.start_all(helpers, settings)
   gate = Gate { papers, marks, log: "{results}/access.log" }
-  room = room_for_requests(exam.helpers.size)
+  room = room_for_requests(helpers.size)
   has_succeeded = with audit.Turn = audit.one_at_a_time() {
     if failure is some(e) {
       // This is first, while they can still be traced.
@@ -143,7 +147,7 @@ fn launch_and_serve(exam: Rules, take papers: io.Folder, results: Path) -> Bool 
     progress.until_given_up(
       () => tasks.cancel_when(
         () => {
-          all_succeeded = launch.finish_all(exam.helpers, running, settings)
+          all_succeeded = launch.finish_all(helpers, running, settings)
           _ = tasks.sleep(last_call)
           all_succeeded
         },
