@@ -323,12 +323,20 @@ test "a helper is skipped once all those it names have ended, for the first that
 
 type Minutes = Int where 0 <= it <= 2
 
+// How long each helper takes, which one fails, and which ones `--only` names.
+data Plan { minutes: [Minutes; 5], broken: HelperNumber?, only: List<HelperNumber> }
+
+fn Plan.leaves_out(self, at: Int) -> Bool {
+  not @only.is_empty() and @only.all(named => named != at)
+}
+
 // When a helper should end, in minutes, and whether it should have succeeded. It's skipped unless
 // all those it names have.
-fn expected_end(waits: Waits, minutes: [Minutes], broken: HelperNumber?, at: Int) -> (Int, Bool) {
-  ends = waits[at].map(named => expected_end(waits, minutes, broken, named))
+fn Plan.expected_end(self, waits: Waits, at: Int) -> (Int, Bool) {
+  if @leaves_out(at) { return (0, false) }
+  ends = waits[at].map(named => @expected_end(waits, named))
   ready = ends.map(end => end.0).max() else 0
-  if ends.all(end => end.1) { (ready + minutes[at], broken != at) } else { (ready, false) }
+  if ends.all(end => end.1) { (ready + @minutes[at], @broken != at) } else { (ready, false) }
 }
 
 test "whatever waits for what, each helper starts once and on time, or else is skipped" (
@@ -336,6 +344,17 @@ test "whatever waits for what, each helper starts once and on time, or else is s
   minutes: [Minutes; 5],
   broken: HelperNumber?,
 ) {
+  expect_on_time(drawn, Plan { minutes, broken, only: [] })
+}
+
+test "whichever helpers are named, no other starts, and the run succeeds just if they all do" (
+  drawn: Waits,
+  plan: Plan,
+) {
+  expect_on_time(drawn, plan)
+}
+
+fn expect_on_time(drawn: Waits, plan: Plan) {
   // A line that would close a circle is left out.
   var waits: Waits = [[], [], [], [], []], text = ""
   for at, afters in drawn {
@@ -347,26 +366,35 @@ test "whatever waits for what, each helper starts once and on time, or else is s
   }
 
   with_rules(text, () => {
-    for at, length in minutes {
-      script = Script { steps: [:sleep(1m * length)], code: if broken == at { 3 } else { 0 } }
+    for at, length in plan.minutes {
+      script = Script { steps: [:sleep(1m * length)], code: if plan.broken == at { 3 } else { 0 } }
       Exec.register("/bin/sh", script, ["h{at}"])
     }
 
-    process = start_command(run_line)
+    process = start_command(run_line + plan.only.map(at => " --only h{at}").join(""))
     for minute in 0..=10 {
       wait(if minute == 0 { 30s } else { 1m })
       for at, afters in waits {
-        ends = afters.map(named => expected_end(waits, minutes, broken, named))
-        has_started = ends.all(((end, has_succeeded)) => has_succeeded and end <= minute)
+        ends = afters.map(named => plan.expected_end(waits, named))
+        is_ready = ends.all(((end, has_succeeded)) => has_succeeded and end <= minute)
+        has_started = is_ready and not plan.leaves_out(at)
         expect started().count(command => command == "h{at}") == if has_started { 1 } else { 0 }
       }
     }
 
-    expect process.wait_for_exit(1s) == if broken is none { 0 } else { 1 }
+    has_succeeded = if plan.only.is_empty() {
+      plan.broken is none
+    } else {
+      plan.only.all(at => plan.broken != at and started().has("h{at}"))
+    }
+
+    expect process.wait_for_exit(1s) == if has_succeeded { 0 } else { 1 }
     for at, afters in waits {
-      cause = afters.filter(named => not expected_end(waits, minutes, broken, named).1).first()
-      expect process.stderr().lines().filter(line => line.contains("h{at} was skipped"))
-        == if cause is some(named) {
+      cause = afters.filter(named => not plan.expected_end(waits, named).1).first()
+      expect process.stderr().lines().filter(line => line.contains("h{at} was "))
+        == if plan.leaves_out(at) {
+          ["gatekeeper: h{at} was left out"]
+        } else if cause is some(named) {
           ["gatekeeper: h{at} was skipped, since h{named} didn't succeed"]
         } else {
           []
