@@ -17,7 +17,7 @@ import ./launch { Launch }
 import ./listing
 import ./progress
 import ./rules { Helper, Mistake, Rules }
-import ./selection { Selection }
+import ./selection { Selection, is_wanted }
 
 // After the last helper ends, this is the time to finish the requests that aren't waited for.
 const last_call = 200ms
@@ -51,6 +51,10 @@ pub fn run(rules_file: Path, papers_folder: Path, results: Path, only: [Text]) -
     any load_rules(file) returned exam { identical(file, rules_file) and exam.helpers.has(helper) }
   }
 
+  // A helper that's left out never starts. Only its start puts a helper on the roster, so no caller
+  // can be traced to it and save marks under its name.
+  claim before launch.start(helper, _) { is_wanted(helper.name, only) }
+
   // No helper starts before all those it names have succeeded.
   claim before launch.start(helper, _) { launch.is_ready(helper) }
   claim never uses exec.start except [launch.start]
@@ -61,6 +65,11 @@ pub fn run(rules_file: Path, papers_folder: Path, results: Path, only: [Text]) -
     any load_rules(_) returned exam {
       every helper in exam.helpers { progress.wait_for_outcome(helper.name) returned :succeeded }
     }
+  }
+
+  // With it, only if every helper that it names did.
+  claim if succeeds and result {
+    every name in only { progress.wait_for_outcome(name) returned :succeeded }
   }
 
   // A helper counts as having succeeded only if it was started, and then seen to succeed.
@@ -74,6 +83,19 @@ pub fn run(rules_file: Path, papers_folder: Path, results: Path, only: [Text]) -
   claim before launch_and_serve(launched, papers, _) {
     any check.find_problems(helpers, folder) returned problems {
       problems.is_empty() and helpers == launched and identical(folder, papers)
+    }
+  }
+
+  // Those are all the helpers that the author asked for, and each `--only` names one of them.
+  claim before launch_and_serve(launched, _, _) {
+    any load_rules(_) returned exam {
+      every helper in exam.helpers { launched.has(helper) == is_wanted(helper.name, only) }
+    }
+  }
+
+  claim before launch_and_serve(launched, _, _) {
+    every name in only {
+      any helper in launched { helper.name == name }
     }
   }
 
