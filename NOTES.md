@@ -1,7 +1,7 @@
 # Notes
 
 ## Open questions
-- What should `--only total` do when total has an `after` line for a helper that's left out? The ticket doesn't say. That one may not start, and rules 10 and 11 forbid starting total without it or on its older marks. So total is skipped, its marks stay, and the run exits with 1. To make a new total, name all that it waits for too. Making one from an earlier run's marks would need you to change those two rules.
+None.
 
 ## Rules that must always hold
 1. A helper gets only the papers that my rules give it.
