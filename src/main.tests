@@ -8,7 +8,7 @@ import sim
 import tasks
 import unix
 import server/scenarios {
-  CommandResult, main_host, read_file, run_command, start_command, wait, write_file,
+  CommandResult, HostProcess, main_host, read_file, run_command, start_command, wait, write_file,
 }
 import ./audit
 import ./model { HelperNumber, Items, Read, Tree, Waits }
@@ -744,5 +744,129 @@ test "the client passes on why its marks weren't saved" {
     )
 
     expect client_given(reply, "marks ann papers/key.txt") == expected
+  })
+}
+
+// These are the simulator's own numbers.
+const scene_pid = 2
+const gatekeeper_pid = unix.first_child_pid
+const first_helper_pid = unix.first_child_pid + 1
+
+// Starts a run, and runs `f` on its machine as a child of the first helper.
+fn as_first_helper(rules: Str, f: fn(HostProcess)) {
+  with_rules(rules, () => {
+    for (pid, parent) in [(scene_pid, first_helper_pid), (first_helper_pid, gatekeeper_pid)] {
+      stat = "{pid} (sh) S {parent}{" 1".repeat(18)}"
+      main_host().edit_disk(disk => disk.write_file("/proc/{pid}/stat", stat))
+    }
+
+    process = start_command(run_line)
+    wait(1s)
+    main_host().run_function(() => f(process))
+  })
+}
+
+fn send(bytes: [u8]) -> net.Conn {
+  connection = net.connect_at("results/socket")
+  connection.add(bytes)
+  connection
+}
+
+// Sends these bytes and no more, and returns all that comes back.
+fn finish(connection: net.Conn, bytes: [u8] = []) -> Text {
+  connection.add(bytes)
+  Net.shutdown(connection)
+  var reply = List<u8>()
+  while (connection.next() catch _ { none }) is some(chunk) { reply.append(chunk) }
+  reply.utf8_lossy()
+}
+
+const a_then_total = "helper a\nrun work\nhelper total\nrun work\nafter a"
+
+// What becomes of marks that a helper sends.
+type Fate = saved | too_large | forbidden | not_logged | cut_off | miscounted | refused
+type MarksName = m | n
+data Save { name: MarksName, fate: Fate }
+type Saves = List<Save> where it.size <= 5
+
+const max_file_bytes = 10_000
+
+fn Save.make(self) {
+  main_host().edit_disk(disk => {
+    disk.max_file_size = max_file_bytes
+    if @fate is :forbidden { disk.denied = ["results/marks/a"] }
+    if @fate is :not_logged { disk.denied = ["results/access.log"] }
+  })
+
+  reply = finish(send(match @fate {
+    :saved | :forbidden | :not_logged => "marks {@name}\n1\n7end\n"
+    :too_large => "marks {@name}\n{max_file_bytes + 1}\n{"7".repeat(max_file_bytes + 1)}end\n"
+    :cut_off => "marks {@name}\n9\n7"
+    :miscounted => "marks {@name}\n1\n77end\n"
+    :refused => "marks .{@name}\n1\n7end\n"
+  }))
+
+  expect (reply == "ok\nok\n") == (@fate is :saved)
+  main_host().edit_disk(disk => disk.denied = [])
+}
+
+test "whatever becomes of a helper's saves, it succeeds just if the last of each name was kept" (
+  saves: Saves,
+) {
+  whole = saves.filter(save => save.fate is not :cut_off | :miscounted | :refused)
+  lost = MarksName.all.filter(name => {
+    whole.last_where(save => save.name == name) is some(save) and save.fate is not :saved
+  })
+
+  as_first_helper(a_then_total, process => {
+    for save in saves { save.make() }
+    is_sound = lost.is_empty() and saves.all(save => save.fate is not :not_logged)
+    expect process.wait_for_exit(3m) == if is_sound { 0 } else { 1 }
+    expect started().size == if lost.is_empty() { 2 } else { 1 }
+    for name in MarksName.all {
+      expect process.stderr().contains("the marks a/{name} couldn't be saved") == lost.has(name)
+    }
+  })
+}
+
+test "whichever step of a save the disk fails, no total is made from the draft" {
+  step = each(0..=15)
+  as_first_helper(a_then_total, process => {
+    expect finish(send("marks m\n5\ndraftend\n")) == "ok\nok\n"
+    main_host().edit_disk(disk => disk.failing_changes = [step])
+    reply = finish(send("marks m\n5\nfinalend\n"))
+    if step == 0 { expect reply != "ok\nok\n" }
+    if step == 15 { expect reply == "ok\nok\n" }  // So no step was left out.
+    exit_code = process.wait_for_exit(3m)
+    if reply == "ok\nok\n" {
+      expect started().size == 2 and read_file("results/marks/a/m") == "final"
+    } else {
+      expect started().size == 1 and exit_code == 1
+    }
+  })
+}
+
+test "a save that was under way with one that failed doesn't make up for it" {
+  as_first_helper(a_then_total, process => {
+    main_host().edit_disk(disk => disk.max_file_size = max_file_bytes)
+    (small, large) = ("1\n7end\n", "{max_file_bytes + 1}\n{"7".repeat(max_file_bytes + 1)}end\n")
+    (outer, inner) = each((small, large), (large, small))
+    first = send("marks m\n")
+    _ = tasks.sleep(1s)
+    replies = [finish(send("marks m\n"), inner), finish(first, outer)]
+    expect replies.count(reply => reply == "ok\nok\n") == 1
+    expect process.wait_for_exit(3m) == 1 and started().size == 1
+  })
+}
+
+test "marks that are lost after their helper has ended stop those that still wait for it" {
+  as_first_helper("{a_then_total}\nafter slow\nhelper slow\nrun hang", process => {
+    handed_on = send("marks m\n1\n")
+    _ = tasks.sleep(2m)
+    main_host().edit_disk(disk => disk.max_file_size = 0)
+    reply = finish(handed_on, "7end\n")
+    expect reply.starts_with("ok\nfailed ")
+    expect process.wait_for_exit(25h) == 1 and started() == ["work", "hang"]
+    expect process.stderr().contains("total was skipped, since a didn't succeed")
   })
 }
