@@ -17,6 +17,7 @@ None.
 11. No helper starts before all those it names have succeeded, and none starts twice.
 12. A run exits with 0 only if every helper in the rules ran and succeeded. With `--only`, that's every helper that I named.
 13. A helper that's left out never starts, and the gatekeeper leaves its marks exactly as they were.
+14. A helper whose last marks of some name couldn't be saved never counts as having succeeded.
 
 ## Other rules that a user would notice
 - The rules are read once, at the start. A mistake in their form stops the run before any helper starts, and is reported alone, ahead of the check. Mistakes within a line or a helper come first, then the first `after` line that names no helper, and then the first that's part of a circle.
@@ -26,7 +27,8 @@ None.
 - The socket is in the results folder, so a relative `--results` of over about 90 bytes stops the run. An absolute one works, though a helper that connects by itself may then need a shorter path.
 - Helpers run in the author's working folder, with the author's output and variables, apart from those that begin with STET_, and with no input. When a helper ends, whatever it left running is killed.
 - At SIGINT, SIGTERM or SIGHUP, nothing more is granted, marks that are on their way may be dropped, and helpers have 3 seconds before they're killed. One that's stopped hasn't succeeded, so those that name it are reported as skipped. The gatekeeper has a minute to finish its log, unless there's a second Ctrl-C.
-- A helper's outcome is settled once it has ended, its lists have been made and the marks that it sent whole have been saved, however long that takes. A save that it handed to a process that outlives it isn't waited for once it stalls. If that's finished later, it's offered only to helpers that start after it.
+- A helper's outcome is settled once it has ended, its lists have been made and the marks that it sent whole have been saved, however long that takes. A save that it handed to a process that outlives it isn't waited for once it stalls. If that's finished later, it's offered only to helpers that start after it. If it fails, those that still wait for the helper are skipped, and the run fails.
+- Marks whose grant couldn't be logged are lost too. A save makes up for lost marks only if it was both asked for after them and finished after them.
 - Marks count only if their sender could be traced, by rule 2. So one that ends before the first reply may be refused as a stranger.
 - After the last helper's outcome is settled, other requests that are under way have 200 ms to finish. However a run ends, each caller that's still waiting is refused and logged.
 - Every symbolic link is refused, even one that stays inside the papers folder. So is a paper with a second hard link.

@@ -298,11 +298,7 @@ fn Gate.serve(self, edit channel: Channel, visit: Visit) {
     ("marks", some(name)) => {
       // A leading dot is for the temporary file of a save that's under way.
       if not paths.is_plain_name(name) or name.starts_with(".") { fail Refusal.marks_name }
-      pending = Pending(helper.name)
-
-      // A sender that has gone may have sent its marks whole.
-      @grant(channel, visit) catch Broken.hung_up {}
-      @save_marks(edit channel, helper, name, pending)
+      @take_marks(edit channel, visit, helper, name)
       @confirm_saved(channel, visit)
     }
     else => fail Refusal.unknown_request
@@ -398,8 +394,34 @@ fn Gate.send_marks(self, channel: Channel, file: io.File, path: Str, saved: Fing
   channel.send_line("end")
 }
 
+// Grants a save and makes it. How that ends is recorded before the helper's outcome can be settled.
+fn Gate.take_marks(self, edit channel: Channel, visit: Visit, helper: Helper, name: Str) {
+  // The marks are saved or else recorded as lost, unless the conversation broke off.
+  claim if succeeds { io.Folder.save_with returned _ }
+  claim succeeds
+    or fails Broken
+    or any Pending.lose_marks(pending, lost) returned _ {
+      Pending.new(helper.name) returned pending and lost == name
+    }
+
+  // Only a save of the same name makes up for a loss.
+  claim before Pending.keep_marks(_, kept) { kept == name and io.Folder.save_with returned _ }
+
+  pending = Pending(helper.name)
+  {
+    // A sender that has gone may have sent its marks whole.
+    @grant(channel, visit) catch Broken.hung_up {}
+    @save_marks(edit channel, helper, name, pending)
+  } catch e {
+    if e is not Broken(_) { pending.lose_marks(name) }
+    fail e
+  }
+
+  pending.keep_marks(name)
+}
+
 // The marks go to a temporary file, which takes the name only when the whole body has come.
-fn Gate.save_marks(self, edit channel: Channel, helper: Helper, name: Str, take pending: Pending) {
+fn Gate.save_marks(self, edit channel: Channel, helper: Helper, name: Str, pending: Pending) {
   claim before io.Folder.save_with(durable: is_durable) { is_durable }
 
   path = "{helper.name}/{name}"
@@ -417,7 +439,7 @@ fn Gate.save_marks(self, edit channel: Channel, helper: Helper, name: Str, take 
       () => pending.release_if_stalled(connection),
     )
 
-    turn = ledger.wait_for_turn(path) else fail Broken.stopped
+    turn = ledger.wait_for_turn(path)
   })
 
   stamp = fingerprints.stamp_at(@marks, path)

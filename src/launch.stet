@@ -27,6 +27,10 @@ pub spec fn is_ready(helper: Helper) -> Bool {
   every line in helper.afters { progress.wait_for_outcome(line.name) returned :succeeded }
 }
 
+pub spec fn has_lost_nothing(helper: Str) -> Bool {
+  any progress.lost_marks(asked) returned names { asked == helper and names.is_empty() }
+}
+
 // A helper that's left out hasn't succeeded in this run, so any that waits for it is skipped.
 pub fn leave_out(helper: Helper) {
   Log.line("gatekeeper: {helper.name} was left out")
@@ -121,15 +125,19 @@ fn run_or_skip(helper: Helper, settings: [exec.EnvVar]) -> Outcome {
 // Waits for all those that it names, and returns the first that didn't succeed.
 fn first_that_failed(helper: Helper) -> Text? {
   claim if result is none { is_ready(helper) }
-
-  var first: Text? = none
-  for line in helper.afters {
-    if progress.wait_for_outcome(line.name) is not :succeeded and first is none {
-      first = line.name
-    }
+  claim if result is none {
+    every line in helper.afters { has_lost_nothing(line.name) }
   }
 
-  first
+  for line in helper.afters { _ = progress.wait_for_outcome(line.name) }
+
+  // A save that was handed to another process may have failed since the outcome was settled.
+  for line in helper.afters {
+    if progress.wait_for_outcome(line.name) is not :succeeded { return line.name }
+    if not progress.lost_marks(line.name).is_empty() { return line.name }
+  }
+
+  none
 }
 
 // Starts a helper while callers are being answered. Returns none if the run is ending.
@@ -150,13 +158,16 @@ fn Running.finish(self) -> Outcome {
   claim if result is :succeeded {
     any exec.wait_for_end(child) returned :exited(0) { identical(child, @child) }
       and listing.had_papers_hidden(@name) returned false
+      and has_lost_nothing(@name)
   }
 
   claim before listing.had_papers_hidden(_) { progress.finish_requests(@name) returned _ }
+  claim before progress.lost_marks(_) { progress.finish_requests(@name) returned _ }
 
   has_exited_well = @wait()
   progress.finish_requests(@name)
-  if has_exited_well and not listing.had_papers_hidden(@name) { :succeeded } else { :failed }
+  is_complete = not listing.had_papers_hidden(@name) and progress.lost_marks(@name).is_empty()
+  if has_exited_well and is_complete { :succeeded } else { :failed }
 }
 
 // Returns whether it exited with 0.

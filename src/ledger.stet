@@ -97,9 +97,10 @@ fn Queues.leave(edit self, path: Str, id: Int) {
 
 fn Queues.is_first(self, path: Str, id: Int) -> Bool { @by_path.get(path)?.first() == id }
 
-// Returns none if the task is canceled first.
-pub fn wait_for_turn(path: Str) -> Turn? {
+// Fails if the task is canceled first.
+pub fn wait_for_turn(path: Str) -> Turn {
   turn = Turn { path, id: Turns.join(path) }
   has_come = turn_came.derive(turn.id).wait_until(forever, () => Turns.is_first(path, turn.id))
-  if has_come { turn } else { none }
+  if has_come { return turn }
+  fail tasks.cancel_reason() else panic("only a cancel ends a wait that has no time limit")
 }

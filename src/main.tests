@@ -791,6 +791,10 @@ type Saves = List<Save> where it.size <= 5
 
 const max_file_bytes = 10_000
 
+fn oversized_body() -> Text {
+  "{max_file_bytes + 1}\n{"7".repeat(max_file_bytes + 1)}end\n"
+}
+
 fn Save.make(self) {
   main_host().edit_disk(disk => {
     disk.max_file_size = max_file_bytes
@@ -800,7 +804,7 @@ fn Save.make(self) {
 
   reply = finish(send(match @fate {
     :saved | :forbidden | :not_logged => "marks {@name}\n1\n7end\n"
-    :too_large => "marks {@name}\n{max_file_bytes + 1}\n{"7".repeat(max_file_bytes + 1)}end\n"
+    :too_large => "marks {@name}\n{oversized_body()}"
     :cut_off => "marks {@name}\n9\n7"
     :miscounted => "marks {@name}\n1\n77end\n"
     :refused => "marks .{@name}\n1\n7end\n"
@@ -849,7 +853,7 @@ test "whichever step of a save the disk fails, no total is made from the draft" 
 test "a save that was under way with one that failed doesn't make up for it" {
   as_first_helper(a_then_total, process => {
     main_host().edit_disk(disk => disk.max_file_size = max_file_bytes)
-    (small, large) = ("1\n7end\n", "{max_file_bytes + 1}\n{"7".repeat(max_file_bytes + 1)}end\n")
+    (small, large) = ("1\n7end\n", oversized_body())
     (outer, inner) = each((small, large), (large, small))
     first = send("marks m\n")
     _ = tasks.sleep(1s)
@@ -859,14 +863,32 @@ test "a save that was under way with one that failed doesn't make up for it" {
   })
 }
 
+// Begins a save, and finishes it once its helper has ended, with more than the disk will take.
+fn lose_marks_late() {
+  main_host().edit_disk(disk => disk.max_file_size = max_file_bytes)
+  handed_on = send("marks m\n")
+  _ = tasks.sleep(2m)
+  expect finish(handed_on, oversized_body()).starts_with("ok\nfailed ")
+}
+
 test "marks that are lost after their helper has ended stop those that still wait for it" {
   as_first_helper("{a_then_total}\nafter slow\nhelper slow\nrun hang", process => {
-    handed_on = send("marks m\n1\n")
-    _ = tasks.sleep(2m)
-    main_host().edit_disk(disk => disk.max_file_size = 0)
-    reply = finish(handed_on, "7end\n")
-    expect reply.starts_with("ok\nfailed ")
+    lose_marks_late()
     expect process.wait_for_exit(25h) == 1 and started() == ["work", "hang"]
     expect process.stderr().contains("total was skipped, since a didn't succeed")
+  })
+}
+
+test "marks that are lost after their helper has ended fail the run, though none waits for it" {
+  as_first_helper("helper a\nrun work\nhelper slow\nrun hang", process => {
+    lose_marks_late()
+    expect process.wait_for_exit(25h) == 1
+  })
+}
+
+test "a save that's handed on and never finished doesn't fail the run" {
+  as_first_helper(a_then_total, process => {
+    _handed_on = send("marks m\n1\n")
+    expect process.wait_for_exit(3m) == 0
   })
 }

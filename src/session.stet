@@ -188,7 +188,15 @@ fn launch_and_serve(helpers: [Helper], take papers: io.Folder, results: Path) ->
     Log.line("gatekeeper: the run failed, since {path} hid papers from a list")
   }
 
-  has_succeeded and lost == 0 and hiding.is_empty()
+  unsaved = helpers.flat_map(helper => {
+    progress.lost_marks(helper.name).map(name => "{helper.name}/{name}")
+  })
+
+  for path in unsaved {
+    Log.line("gatekeeper: the run failed, since the marks {path} couldn't be saved")
+  }
+
+  has_succeeded and lost == 0 and hiding.is_empty() and unsaved.is_empty()
 }
 
 // Answers callers until it's canceled, and then refuses those that were still waiting.
