@@ -355,14 +355,11 @@ test "whichever helpers are named, no other starts, and the run succeeds just if
 }
 
 fn expect_on_time(drawn: Waits, plan: Plan) {
-  // A line that would close a circle is left out.
-  var waits: Waits = [[], [], [], [], []], text = ""
-  for at, afters in drawn {
+  waits = model.without_circles(drawn)
+  var text = ""
+  for at, afters in waits {
     text.add("helper h{at}\nrun h{at}\n")
-    for named in afters.filter(named => not model.leads_to(waits, named, at)) {
-      waits[at].push(named)
-      text.add("after h{named}\n")
-    }
+    for named in afters { text.add("after h{named}\n") }
   }
 
   with_rules(text, () => {

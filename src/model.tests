@@ -156,3 +156,13 @@ pub type Waits = [Afters; 5]
 pub fn leads_to(waits: Waits, from: Int, to: Int, steps: Int = 5) -> Bool {
   from == to or (steps > 0 and waits[from].any(next => leads_to(waits, next, to, steps - 1)))
 }
+
+// Leaves out each line that would close a circle.
+pub fn without_circles(drawn: Waits) -> Waits {
+  var waits: Waits = [[], [], [], [], []]
+  for at, afters in drawn {
+    waits[at] = afters.filter(named => not leads_to(waits, named, at))
+  }
+
+  waits
+}

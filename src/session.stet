@@ -16,6 +16,7 @@ import ./kernel { Kernel }
 import ./launch { Launch }
 import ./listing
 import ./progress
+import ./room
 import ./rules { Helper, Mistake, Rules }
 import ./selection { Selection, is_wanted }
 
@@ -112,6 +113,11 @@ pub fn run(rules_file: Path, papers_folder: Path, results: Path, only: [Text]) -
   // No helper starts on a kernel that can't confirm a caller.
   claim before launch_and_serve(_, _, _) { Kernel.is_caller_alive returned true }
 
+  // There's room for two requests at once from each helper that could be running.
+  claim before serve(_, _, _, places) {
+    any launch.start_all(launched, _) returned _ { places >= 2 * room.most_at_once(launched) }
+  }
+
   // Once it's listening, every way out looks for callers.
   claim after net.listen_at(_) returned _ { Net.accept called }
 
@@ -157,11 +163,11 @@ fn launch_and_serve(helpers: [Helper], take papers: io.Folder, results: Path) ->
   // Nothing is accepted until the first helpers are on the roster, so an early caller just waits.
   Launch { running, failure } = launch.start_all(helpers, settings)
   gate = Gate { papers, marks, log: "{results}/access.log" }
-  room = room_for_requests(helpers.size)
+  places = room_for_requests(helpers.size)
   has_succeeded = with audit.Turn = audit.one_at_a_time() {
     if failure is some(e) {
       // This is first, while they can still be traced.
-      turn_away_waiting(gate, listener, socket, room)
+      turn_away_waiting(gate, listener, socket, places)
       launch.stop_all(running)
       fail e
     }
@@ -173,7 +179,7 @@ fn launch_and_serve(helpers: [Helper], take papers: io.Folder, results: Path) ->
           _ = tasks.sleep(last_call)
           all_succeeded
         },
-        () => serve(gate, listener, socket, room),
+        () => serve(gate, listener, socket, places),
       )
     )
   }
@@ -200,12 +206,12 @@ fn launch_and_serve(helpers: [Helper], take papers: io.Folder, results: Path) ->
 }
 
 // Answers callers until it's canceled, and then refuses those that were still waiting.
-fn serve(gate: Gate, listener: net.Conn, socket: Path, room: Int) {
-  tasks.workers(max_tasks: room, () => listener.next_client(), caller => gate.answer(caller))
-  turn_away_waiting(gate, listener, socket, room)
+fn serve(gate: Gate, listener: net.Conn, socket: Path, places: Int) {
+  tasks.workers(max_tasks: places, () => listener.next_client(), caller => gate.answer(caller))
+  turn_away_waiting(gate, listener, socket, places)
 }
 
-fn turn_away_waiting(gate: Gate, listener: net.Conn, socket: Path, room: Int) {
+fn turn_away_waiting(gate: Gate, listener: net.Conn, socket: Path, places: Int) {
   tasks.uncanceled(forever, () => {
     // Nobody can join the queue after this.
     io.remove(socket) catch e { Log.line("gatekeeper: can't remove the socket: {e}") }
@@ -213,7 +219,7 @@ fn turn_away_waiting(gate: Gate, listener: net.Conn, socket: Path, room: Int) {
     // A busy pool's accept could time out with callers left, so the last one is made alone.
     while next_waiting(listener) is :ok(first) {
       gate.turn_away(first)
-      tasks.workers(max_tasks: room, () => next_waiting(listener), next => gate.turn_away(next))
+      tasks.workers(max_tasks: places, () => next_waiting(listener), next => gate.turn_away(next))
     }
   })
 }
