@@ -18,11 +18,12 @@ None.
 12. A run exits with 0 only if every helper in the rules ran and succeeded. With `--only`, that's every helper that I named.
 13. A helper that's left out never starts, and the gatekeeper leaves its marks exactly as they were.
 14. A helper whose last marks of some name couldn't be saved never counts as having succeeded.
+15. Helpers that each make at most two requests at once never hang a run for want of room.
 
 ## Other rules that a user would notice
 - The rules are read once, at the start. A mistake in their form stops the run before any helper starts, and is reported alone, ahead of the check. Mistakes within a line or a helper come first, then the first `after` line that names no helper, and then the first that's part of a circle.
 - An `--only` that names no helper is reported alone, ahead of everything but a mistake in the rules. It takes one whole name, and one that begins with a dash is written `--only=-NAME`.
-- If a helper can't be started, even one that has waited for others, the run ends as it does at a signal, and exits with 2. It doesn't begin unless the hard limit on open files is at least 36, and 3 more for each helper that isn't left out, whether or not it waits.
+- If a helper can't be started, even one that has waited for others, the run ends as it does at a signal, and exits with 2.
 - The papers and results folders can't be inside one another, and only one run at a time can use a results folder. A new results folder is private to the author.
 - The socket is in the results folder, so a relative `--results` of over about 90 bytes stops the run. An absolute one works, though a helper that connects by itself may then need a shorter path.
 - Helpers run in the author's working folder, with the author's output and variables, apart from those that begin with STET_, and with no input. When a helper ends, whatever it left running is killed.
@@ -38,7 +39,8 @@ None.
 - A stranger keeps its minute to ask, so that the log can say what it wanted. Enough silent ones keep the helpers waiting for that long.
 - The gatekeeper waits for as long as another program locks access.log, and so does every request. Only a signal puts a limit on that.
 - A connection belongs to the process that made it, even if that hands it to another.
-- Up to 8,192 requests are answered at once, or about a quarter of the hard limit on open files if that's less. The rest wait their turn.
+- Up to 8,192 requests are answered at once, or two for each helper that could be running if that's more. It's never over a quarter of the open files that the helpers leave. The rest wait their turn.
+- In counting the helpers that could be running together, each that waits takes the place of the first that it names whose place is still free. For tangled `after` lines, that may count too many.
 - A request's line has to come within a minute, and can have 64 KB. Papers and marks have no limit on size or time.
 - A paper that's forbidden gets the same refusal whether or not it exists.
 - A paper or a file of marks that changes while it's being sent isn't accepted. Nor is one whose size is misreported, as in /proc.

@@ -20,3 +20,9 @@ test "a chain counts as one helper" {
   chain = "helper c\nrun x\nafter b\nhelper a\nrun x\nhelper b\nrun x\nafter a"
   expect most_at_once(Rules.parse(chain).helpers) == 1
 }
+
+test "thousands of helpers have two requests each, where files are plentiful" {
+  helpers = Rules.parse(List.filled_by(5000, at => "helper h{at}\nrun x\n").join("")).helpers
+  expect for_requests(helpers, 1_000_000) == 10_000
+  expect for_requests(helpers[..1], 1_000_000) == 8192
+}

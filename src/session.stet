@@ -26,15 +26,6 @@ const last_call = 200ms
 // A connection that's waiting is accepted at once, so after this long there are none.
 const time_to_accept = 100ms
 
-// A helper or a request keeps up to three files open, and may briefly need a fourth. The gatekeeper
-// has some of its own, such as the log.
-const files_kept = 3
-const files_each = files_kept + 1
-const own_files = 32
-
-// Even where files are plentiful, each request takes memory.
-const max_requests = 8192
-
 // The check of the `read` lines has stopped the run.
 pub data Problems { messages: List<LogLine> }
 
@@ -81,20 +72,20 @@ pub fn run(rules_file: Path, papers_folder: Path, results: Path, only: [Text]) -
   }
 
   // Nothing is started or written unless these helpers passed the check, in these papers.
-  claim before launch_and_serve(launched, papers, _) {
+  claim before launch_and_serve(launched, papers, _, _) {
     any check.find_problems(helpers, folder) returned problems {
       problems.is_empty() and helpers == launched and identical(folder, papers)
     }
   }
 
   // Those are all the helpers that the author asked for, and each `--only` names one of them.
-  claim before launch_and_serve(launched, _, _) {
+  claim before launch_and_serve(launched, _, _, _) {
     any load_rules(_) returned exam {
       every helper in exam.helpers { launched.has(helper) == is_wanted(helper.name, only) }
     }
   }
 
-  claim before launch_and_serve(launched, _, _) {
+  claim before launch_and_serve(launched, _, _, _) {
     every name in only {
       any helper in launched { helper.name == name }
     }
@@ -111,7 +102,7 @@ pub fn run(rules_file: Path, papers_folder: Path, results: Path, only: [Text]) -
   claim before listing.papers_matching(_, _, _) { listing.paths_that_hid_papers never called }
 
   // No helper starts on a kernel that can't confirm a caller.
-  claim before launch_and_serve(_, _, _) { Kernel.is_caller_alive returned true }
+  claim before launch_and_serve(_, _, _, _) { Kernel.is_caller_alive returned true }
 
   // There's room for two requests at once from each helper that could be running.
   claim before serve(_, _, _, places) {
@@ -124,7 +115,7 @@ pub fn run(rules_file: Path, papers_folder: Path, results: Path, only: [Text]) -
   exam = load_rules(rules_file)
   Selection { chosen, left_out } = Selection.of(exam.helpers, only)
   check_kernel()
-  check_files(chosen.size)
+  places = room.for_requests(chosen, max_files())
   papers = io.Folder.open_to_read(papers_folder)
   if io.is_within(results, papers_folder) or io.is_within(papers_folder, results) {
     fail error.other("the papers and the results need separate folders, neither inside the other")
@@ -139,11 +130,11 @@ pub fn run(rules_file: Path, papers_folder: Path, results: Path, only: [Text]) -
 
   with Enrolled = Enrollment(Roster { gatekeeper_pid: Process.pid() }),
       callers.Turn = semaphore.Semaphore.new(1) {
-    launch_and_serve(chosen, papers, results)
+    launch_and_serve(chosen, papers, results, places)
   }
 }
 
-fn launch_and_serve(helpers: [Helper], take papers: io.Folder, results: Path) -> Bool {
+fn launch_and_serve(helpers: [Helper], take papers: io.Folder, results: Path, places: Int) -> Bool {
   claim before launch.start_all(launched, _) { launched == helpers }
   claim before launch.start(helper, _) { helpers.has(helper) and launch.is_ready(helper) }
   claim if succeeds and result {
@@ -163,7 +154,6 @@ fn launch_and_serve(helpers: [Helper], take papers: io.Folder, results: Path) ->
   // Nothing is accepted until the first helpers are on the roster, so an early caller just waits.
   Launch { running, failure } = launch.start_all(helpers, settings)
   gate = Gate { papers, marks, log: "{results}/access.log" }
-  places = room_for_requests(helpers.size)
   has_succeeded = with audit.Turn = audit.one_at_a_time() {
     if failure is some(e) {
       // This is first, while they can still be traced.
@@ -224,21 +214,9 @@ fn turn_away_waiting(gate: Gate, listener: net.Conn, socket: Path, places: Int) 
   })
 }
 
-// How many can be answered at once. Any more could leave no file free for the log or for /proc.
-fn room_for_requests(helpers: Size) -> Int {
-  (spare_files() / files_each - helpers).clamp(1, max_requests)
-}
-
-// Unless the helpers leave enough files for one request, none could be logged.
-fn check_files(helpers: Size) {
-  if spare_files() - helpers * files_kept < files_each {
-    fail error.other("the limit on open files is too low for {helpers} helpers. Raise ulimit -Hn")
-  }
-}
-
-fn spare_files() -> Int {
-  :ok(max_files, _) = Process.resource_limit(:files) else panic("Linux has a limit on open files")
-  max_files - own_files
+fn max_files() -> Int {
+  :ok(limit, _) = Process.resource_limit(:files) else panic("Linux has a limit on open files")
+  limit
 }
 
 fn next_waiting(listener: net.Conn) -> tasks.Next<net.Conn> {

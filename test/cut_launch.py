@@ -8,14 +8,14 @@ import sys
 sys.dont_write_bytecode = True
 from support import *
 
-MOST_HELPERS = (128 - 36) // 3
+MOST_HELPERS = (362 - 32) // 11
 
 
 def run(commands):
     write("rules", "".join(f"helper h{n}\nrun {command}\n" for n, command in enumerate(commands)))
     arguments = "run --rules rules --papers papers --results results".split()
     return subprocess.run(
-        [os.environ["PROGRAM"], *arguments], preexec_fn=limit_files(128), stderr=subprocess.PIPE
+        [os.environ["PROGRAM"], *arguments], preexec_fn=limit_files(362), stderr=subprocess.PIPE
     )
 
 

@@ -71,7 +71,7 @@ def main():
 
     relay(range(100))
     relay([0] * 200)
-    relay([0] * ((128 - 36) // 3 - 1), preexec_fn=limit_files(128))
+    relay([0] * 29, preexec_fn=limit_files(32 + 3 * 30 + 8 * 29))
 
 
 play_part(globals())

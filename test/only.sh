@@ -96,7 +96,7 @@ expect_errors 'oral was left out' 'total was left out' 'quiz failed with exit co
 
 # Those that are left out need no open files, and nor do repeats.
 printf 'helper h%s\nrun echo wrong\n' $(seq 3000) >> rules
-(ulimit -n 39 && expect "$(yes essays | head -n 10000)" 0 essays)
+(ulimit -n 43 && expect "$(yes essays | head -n 10000)" 0 essays)
 printf 'gatekeeper: %s was left out\n' oral quiz total $(seq -f h%g 3000) | diff - errors
 stamps results/marks/quiz results/marks/total | diff stamps -
 
