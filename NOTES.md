@@ -39,7 +39,7 @@ None.
 - A stranger keeps its minute to ask, so that the log can say what it wanted. Enough silent ones keep the helpers waiting for that long.
 - The gatekeeper waits for as long as another program locks access.log, and so does every request. Only a signal puts a limit on that.
 - A connection belongs to the process that made it, even if that hands it to another.
-- Up to 8,192 requests are answered at once, or two for each helper that could be running if that's more. It's never over a quarter of the open files that the helpers leave. The rest wait their turn.
+- Up to 8,192 requests are answered at once, or two for each helper that could be running if that's more. It's never over a quarter of the open files that the helpers leave. The rest wait their turn. Their wait is timed from when the queue was last empty, so one that moves but never empties is reported too.
 - In counting the helpers that could be running together, each that waits takes the place of the first that it names whose place is still free. For tangled `after` lines, that may count too many.
 - A request's line has to come within a minute, and can have 64 KB. Papers and marks have no limit on size or time.
 - A paper that's forbidden gets the same refusal whether or not it exists.

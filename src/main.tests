@@ -750,8 +750,9 @@ const gatekeeper_pid = unix.first_child_pid
 const first_helper_pid = unix.first_child_pid + 1
 
 // Starts a run, and runs `f` on its machine as a child of the first helper.
-fn as_first_helper(rules: Str, f: fn(HostProcess)) {
+fn as_first_helper(rules: Str, max_files: Int = 8192, f: fn(HostProcess)) {
   with_rules(rules, () => {
+    Process.resource_limit.answer_next(:ok(max_files, max_files))
     for (pid, parent) in [(scene_pid, first_helper_pid), (first_helper_pid, gatekeeper_pid)] {
       stat = "{pid} (sh) S {parent}{" 1".repeat(18)}"
       main_host().edit_disk(disk => disk.write_file("/proc/{pid}/stat", stat))
@@ -887,5 +888,59 @@ test "a save that's handed on and never finished doesn't fail the run" {
   as_first_helper(a_then_total, process => {
     _handed_on = send("marks m\n1\n")
     expect process.wait_for_exit(3m) == 0
+  })
+}
+
+// Runs `f` as a helper that has room for just two requests.
+fn with_two_places(f: fn(HostProcess)) { as_first_helper("helper a\nrun hang", 43, f) }
+
+const crowded = "gatekeeper: callers have waited ten seconds. Only 2 requests fit at once"
+
+fn times_crowded(process: HostProcess) -> Int {
+  process.stderr().lines().count(line => line == crowded)
+}
+
+test "a caller that's kept waiting for ten seconds is reported once, and then served" {
+  with_two_places(process => {
+    for times in [0, 1] {
+      held = [send("marks m\n"), send("marks n\n")]
+      _ = tasks.sleep(1m)
+      third = send("list\n")
+      _ = tasks.sleep(9s)
+      expect times_crowded(process) == times
+      _ = tasks.sleep(2s)
+      expect times_crowded(process) == 1
+      for connection in held { expect finish(connection, "1\n7end\n") == "ok\nok\n" }
+      expect finish(third) == "ok\n0\nend\n"
+    }
+  })
+}
+
+test "waits add up in one long queue, and not across queues that have emptied" {
+  is_one_queue = each(false, true)
+  with_two_places(process => {
+    _held = send("marks m\n")
+    var queue = List.filled_by(if is_one_queue { 6 } else { 1 }, _ => send("marks n\n"))
+    for _ in 0..4 {
+      if not is_one_queue { queue.push(send("marks n\n")) }
+      _ = tasks.sleep(4s)
+      expect finish(queue.remove(0), "1\n7end\n") == "ok\nok\n"
+      if not is_one_queue { _ = tasks.sleep(1s) }
+    }
+
+    expect times_crowded(process) == if is_one_queue { 1 } else { 0 }
+  })
+}
+
+test "callers that are waiting for a place when a signal comes are refused and logged" {
+  with_two_places(process => {
+    callers = List.filled_by(4, n => send("marks {n}\n"))
+    _ = tasks.sleep(1s)
+    process.signal(:term)
+    expect process.wait_for_exit(5s) == 143 and times_crowded(process) == 0
+    for n in [2, 3] {
+      expect callers[n].next()?.utf8_lossy() == "refused the gatekeeper was stopping\n"
+      expect logged().has("refused marks {n}: the gatekeeper was stopping")
+    }
   })
 }

@@ -1,5 +1,6 @@
-// How many requests can be answered at once.
+// How many requests can be answered at once, and the wait for a place among them.
 import error
+import tasks
 import ./rules { Helper }
 
 // A helper or a request keeps up to three files open, and a request may briefly need a fourth. The
@@ -44,4 +45,64 @@ pub fn most_at_once(helpers: [Helper]) -> Size {
   }
 
   count
+}
+
+const long_wait = 10s
+
+// A connection that's waiting is accepted at once, so after this long there are none.
+pub const time_to_accept = 100ms
+
+const freed = tasks.Notify.new()
+
+shared port Door = Crowd { enter, leave, inside, begin_wait, is_first_complaint }
+
+default Door = Crowd {}
+
+// `waited` is how long callers have been kept out since the queue was last empty.
+type Crowd {
+  count: Int = 0,
+  waited: Duration = 0s,
+  last_step: MonotonicTime? = none,
+  has_complained: Bool = false,
+}
+
+// Returns how long the caller that has just been accepted may have waited already.
+fn Crowd.begin_wait(edit self, now: MonotonicTime) -> Duration {
+  if @last_step is some(last) and now - last > time_to_accept { @waited = 0s }
+  @last_step = now
+  @waited
+}
+
+fn Crowd.enter(edit self, now: MonotonicTime) {
+  if @last_step is some(last) { @waited += now - last }
+  @last_step = now
+  @count += 1
+}
+
+fn Crowd.leave(edit self) {
+  @count -= 1
+  freed.wake_all()
+}
+
+fn Crowd.inside(self) -> Int { @count }
+
+fn Crowd.is_first_complaint(edit self) -> Bool { not replace(edit @has_complained, true) }
+
+// A request has its place until this is dropped.
+pub unique type Place {} cleanup Door.leave()
+
+// Waits until one of so many places is free, or returns none if the task is canceled. Only the
+// caller at the head of the queue waits here. Linux holds the rest, and doesn't say since when.
+pub fn wait_for_place(places: Int) -> Place? {
+  patience = long_wait - Door.begin_wait(Clock.monotonic())
+  if not freed.wait_until(patience, () => Door.inside() < places) {
+    if not tasks.is_canceled() and Door.is_first_complaint() {
+      Log.line("gatekeeper: callers have waited ten seconds. Only {places} requests fit at once")
+    }
+
+    if not freed.wait_until(forever, () => Door.inside() < places) { return none }
+  }
+
+  Door.enter(Clock.monotonic())
+  Place {}
 }

@@ -23,9 +23,6 @@ import ./selection { Selection, is_wanted }
 // After the last helper ends, this is the time to finish the requests that aren't waited for.
 const last_call = 200ms
 
-// A connection that's waiting is accepted at once, so after this long there are none.
-const time_to_accept = 100ms
-
 // The check of the `read` lines has stopped the run.
 pub data Problems { messages: List<LogLine> }
 
@@ -197,8 +194,27 @@ fn launch_and_serve(helpers: [Helper], take papers: io.Folder, results: Path, pl
 
 // Answers callers until it's canceled, and then refuses those that were still waiting.
 fn serve(gate: Gate, listener: net.Conn, socket: Path, places: Int) {
-  tasks.workers(max_tasks: places, () => listener.next_client(), caller => gate.answer(caller))
+  tasks.workers(
+    max_tasks: places + 1,
+    () => admit(gate, listener, places),
+    admitted => gate.answer(take admitted.0),
+  )
+
   turn_away_waiting(gate, listener, socket, places)
+}
+
+// The next caller is accepted before it has a place, so that its wait can be noticed.
+fn admit(gate: Gate, listener: net.Conn, places: Int) -> tasks.Next<(net.Conn, room.Place)> {
+  match listener.next_client() {
+    :ok(caller) => {
+      if room.wait_for_place(places) is some(place) { return :ok((caller, place)) }
+      var waiting = some(caller)
+      tasks.uncanceled(forever, () => gate.turn_away(waiting.take() else panic("this runs once")))
+      :done
+    }
+    :not_yet => :not_yet
+    :done => :done
+  }
 }
 
 fn turn_away_waiting(gate: Gate, listener: net.Conn, socket: Path, places: Int) {
@@ -220,7 +236,7 @@ fn max_files() -> Int {
 }
 
 fn next_waiting(listener: net.Conn) -> tasks.Next<net.Conn> {
-  match tasks.limit_waits(time_to_accept, () => Net.accept(listener)) {
+  match tasks.limit_waits(room.time_to_accept, () => Net.accept(listener)) {
     :ok(connection) => :ok(connection)
     else => :done
   }
