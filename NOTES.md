@@ -27,6 +27,7 @@ None.
 - The papers and results folders can't be inside one another, and only one run at a time can use a results folder. A new results folder is private to the author.
 - The socket is in the results folder, so a relative `--results` of over about 90 bytes stops the run. An absolute one works, though a helper that connects by itself may then need a shorter path.
 - Helpers run in the author's working folder, with the author's output and variables, apart from those that begin with STET_, and with no input. When a helper ends, whatever it left running is killed.
+- In a terminal, each helper takes one of the system's pseudo-terminals, and ignores SIGHUP. What it prints to /dev/tty goes to standard error if standard output isn't a terminal. If both are terminals, all that it prints goes to standard output.
 - At SIGINT, SIGTERM or SIGHUP, nothing more is granted, marks that are on their way may be dropped, and helpers have 3 seconds before they're killed. One that's stopped hasn't succeeded, so those that name it are reported as skipped. The gatekeeper has a minute to finish its log, unless there's a second Ctrl-C.
 - A helper's outcome is settled once it has ended, its lists have been made and the marks that it sent whole have been saved, however long that takes. A save that it handed to a process that outlives it isn't waited for once it stalls. If that's finished later, it's offered only to helpers that start after it. If it fails, those that still wait for the helper are skipped, and the run fails.
 - Marks whose grant couldn't be logged are lost too. A save makes up for lost marks only if it was both asked for after them and finished after them.

@@ -25,6 +25,12 @@ pub fn status_of(pid: Int) -> Status? {
   if as_cleanup(() => Kernel.status(pid)) is :found(status) { status } else { none }
 }
 
+// Whether that process has a controlling terminal, which is what /dev/tty opens.
+pub fn has_terminal(pid: Int) -> Bool {
+  stat = io.read("/proc/{pid}/stat") catch _ { return false }
+  stat.cut_last(')').1?.words().get(4)?.to_int() is some(device) and device != 0
+}
+
 pub data Linux {}
 
 default Kernel = Linux {}

@@ -9,6 +9,7 @@ import ./ledger
 import ./listing
 import ./progress { Outcome }
 import ./rules { Helper, HelperName }
+import ./terminal
 
 // How long a helper has to clean up, between SIGTERM and SIGKILL.
 const grace = 3s
@@ -72,8 +73,14 @@ fn start(helper: Helper, settings: [exec.EnvVar]) -> Running {
 // A tree puts a small process between the gatekeeper and the helper. That's the helper's root. It
 // adopts the helper's orphans, so they can still be traced, and kills them when the helper ends.
 fn spawn(helper: Helper, settings: [exec.EnvVar]) -> exec.Child {
-  options = exec.Start { output: :inherit, error: :inherit, group: :tree(0s), settings }
-  match exec.start(exec.any_program("/bin/sh", ["-c", helper.command]), options) {
+  plain = exec.Start { output: :inherit, error: :inherit, group: :tree(0s), settings }
+  (setup, options) = if terminal.is_in_reach() {
+    (terminal.shell_setup, terminal.set_apart(plain))
+  } else {
+    ("", plain)
+  }
+
+  match exec.start(exec.any_program("/bin/sh", ["-c", "{setup}{helper.command}"]), options) {
     :started(child) => child
     :not_runnable => fail error.other("can't start {helper.name}: /bin/sh isn't a program")
     :failed(reason) => fail error.other("can't start {helper.name}: {reason}")
@@ -172,7 +179,7 @@ fn Running.finish(self) -> Outcome {
 
 // Returns whether it exited with 0.
 fn Running.wait(self) -> Bool {
-  match exec.wait_for_end(@child) {
+  match @attend(() => exec.wait_for_end(@child)) {
     :exited(0) => return true
     :exited(code) => Log.line("gatekeeper: {@name} failed with exit code {code}")
     :killed(signal) => Log.line("gatekeeper: {@name} was killed by signal {signal}")
@@ -186,6 +193,12 @@ fn Running.wait(self) -> Bool {
 pub fn stop_all(running: [Running]) { _ = tasks.map(running, helper => helper.stop()) }
 
 fn Running.stop(self) {
-  _ = exec.stop(@child, :term, grace)
+  _ = tasks.uncanceled(forever, () => @attend(() => exec.stop(@child, :term, grace)))
   Log.line("gatekeeper: {@name} was stopped")
+}
+
+// Runs `f`, and meanwhile passes on what the helper prints, if it was set apart from a terminal.
+fn Running.attend(self, f: fn() -> exec.StopResult) -> exec.StopResult {
+  tty = Exec.stream(@child, :input) else return f()
+  terminal.attend(tty, Exec.stream(@child, :output) else Exec.stream(@child, :error), f)
 }

@@ -9,6 +9,9 @@ const helper_files = 3
 const request_files = 4
 const own_files = 32
 
+// In a terminal, a helper also has a pipe and a terminal of its own.
+const terminal_files = 2
+
 // A helper may ask for a paper while it reads a long reply, or while its marks are open.
 const requests_each = 2
 
@@ -16,14 +19,15 @@ const requests_each = 2
 const plenty = 8192
 
 // How many requests can be answered at once. Any more could leave no file free for the log.
-pub fn for_requests(helpers: [Helper], max_files: Int) -> Int {
+pub fn for_requests(helpers: [Helper], max_files: Int, is_in_terminal: Bool) -> Int {
   claim if succeeds {
     result >= 2 * most_at_once(helpers)
       and own_files + helpers.size * helper_files + result * request_files <= max_files
   }
 
   needed = requests_each * max(most_at_once(helpers), 1)
-  reserved = own_files + helpers.size * helper_files
+  files_each = if is_in_terminal { helper_files + terminal_files } else { helper_files }
+  reserved = own_files + helpers.size * files_each
   enough = reserved + needed * request_files
   if max_files < enough {
     fail error.other("the limit on open files is too low. Raise ulimit -Hn to {enough} or more")

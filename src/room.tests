@@ -23,6 +23,6 @@ test "a chain counts as one helper" {
 
 test "thousands of helpers have two requests each, where files are plentiful" {
   helpers = Rules.parse(List.filled_by(5000, at => "helper h{at}\nrun x\n").join("")).helpers
-  expect for_requests(helpers, 1_000_000) == 10_000
-  expect for_requests(helpers[..1], 1_000_000) == 8192
+  expect for_requests(helpers, 1_000_000, false) == 10_000
+  expect for_requests(helpers[..1], 1_000_000, false) == 8192
 }

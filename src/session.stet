@@ -19,6 +19,7 @@ import ./progress
 import ./room
 import ./rules { Helper, Mistake, Rules }
 import ./selection { Selection, is_wanted }
+import ./terminal
 
 // After the last helper ends, this is the time to finish the requests that aren't waited for.
 const last_call = 200ms
@@ -112,7 +113,7 @@ pub fn run(rules_file: Path, papers_folder: Path, results: Path, only: [Text]) -
   exam = load_rules(rules_file)
   Selection { chosen, left_out } = Selection.of(exam.helpers, only)
   check_kernel()
-  places = room.for_requests(chosen, max_files())
+  places = room.for_requests(chosen, max_files(), terminal.is_in_reach())
   papers = io.Folder.open_to_read(papers_folder)
   if io.is_within(results, papers_folder) or io.is_within(papers_folder, results) {
     fail error.other("the papers and the results need separate folders, neither inside the other")

@@ -94,9 +94,9 @@ echo 'exit 3' > quiz.sh
 expect 'quiz essays' 1 essays
 expect_errors 'oral was left out' 'total was left out' 'quiz failed with exit code 3'
 
-# Those that are left out need no open files, and nor do repeats.
+# Those that are left out need no open files, and nor do repeats. One helper needs 45 in a terminal.
 printf 'helper h%s\nrun echo wrong\n' $(seq 3000) >> rules
-(ulimit -n 43 && expect "$(yes essays | head -n 10000)" 0 essays)
+(ulimit -n 45 && expect "$(yes essays | head -n 10000)" 0 essays)
 printf 'gatekeeper: %s was left out\n' oral quiz total $(seq -f h%g 3000) | diff - errors
 stamps results/marks/quiz results/marks/total | diff stamps -
 

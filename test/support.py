@@ -54,10 +54,13 @@ def log_entries():
         return [json.loads(line) for line in log]
 
 
+def command_for(function):
+    return shlex.join([sys.executable, "-B", sys.argv[0], function.__name__])
+
+
 def play(helper):
     """The lines that begin a helper, which is played by that function."""
-    python = shlex.join([sys.executable, "-B", sys.argv[0]])
-    return f"helper {helper.__name__}\nrun exec {python} {helper.__name__}\n"
+    return f"helper {helper.__name__}\nrun exec {command_for(helper)}\n"
 
 
 def start_rules(rules, **options):
@@ -74,7 +77,12 @@ def start_gatekeeper(helpers, **options):
 
 def limit_files(count):
     """Returns a `preexec_fn` that lets the gatekeeper, and each helper, open only so many."""
-    return lambda: resource.setrlimit(resource.RLIMIT_NOFILE, (count, count))
+
+    def prepare():
+        os.setsid()  # In a terminal it would need more.
+        resource.setrlimit(resource.RLIMIT_NOFILE, (count, count))
+
+    return prepare
 
 
 def prctl(option, first, second=0):

@@ -20,12 +20,12 @@ RUN = '"$PROGRAM" run --rules rules --papers papers --results results'
 class Terminal:
     """Runs one helper in a new terminal, where a job in the background may not print."""
 
-    def __init__(self, command, redirection=""):
+    def __init__(self, command, redirection="", setup=""):
         write("rules", f"helper a\nrun {command}\n")
         self.shown = b""
         self.pid, self.master = pty.fork()
         if self.pid == 0:
-            line = f"stty tostop rows 24 columns 80; TERM=xterm exec {RUN} {redirection}"
+            line = f"stty tostop rows 24 columns 80; {setup} TERM=xterm exec {RUN} {redirection}"
             os.execvp("sh", ["sh", "-c", line])
 
     def read(self):
@@ -69,7 +69,7 @@ def use_every_way():
 
 
 def check_every_way():
-    command = play(use_every_way).partition("\nrun ")[2]
+    command = f"exec {command_for(use_every_way)}"
     for out, errors in itertools.product(["", "> out"], ["", "2> errors"]):
         terminal = Terminal(command, f"{out} {errors}")
         os.write(terminal.master, b"typed\n")
@@ -113,7 +113,7 @@ def slow_to_stop():
 
 def check_ctrl_c():
     """It works though a helper has turned it off, and the helper has its time to clean up."""
-    command = play(slow_to_stop).partition("\nrun exec ")[2].strip()
+    command = command_for(slow_to_stop)
     terminal = Terminal(f"stty -isig < /dev/tty; {command}; true")
     while b"ready" not in terminal.shown:
         assert terminal.read(), terminal.shown
@@ -122,13 +122,48 @@ def check_ctrl_c():
     assert terminal.shown.endswith(b"cleaned up\r\ngatekeeper: a was stopped\r\n"), terminal.shown[-99:]
 
 
+def check_ctrl_c_in_a_flood():
+    terminal = Terminal("yes > /dev/tty & yes")
+    while len(terminal.shown) < 500_000:
+        assert terminal.read(), terminal.shown
+    os.write(terminal.master, b"\x03")
+    assert terminal.finish() == -signal.SIGINT
+    assert terminal.shown.endswith(b"gatekeeper: a was stopped\r\n"), terminal.shown[-99:]
+
+
 def check_leftovers():
     """An orphan is still traced to its helper, and killed when that ends."""
     orphan = 'sleep 0.2; "$GATEKEEPER" marks n m; echo $$ > pid; exec sleep 60'
     terminal = Terminal(f"(sh -c '{orphan}' &); until [ -s pid ]; do sleep 0.01; done; exit 3")
-    assert (terminal.finish(), terminal.shown) == (1, b"gatekeeper: a failed with exit code 3\r\n")
+    assert terminal.finish() == 1
+
+    # Stet's runtime says that it killed something, as it does outside a terminal.
+    said = [line for line in terminal.shown.splitlines() if not line.startswith(b"Exec: ")]
+    assert said == [b"gatekeeper: a failed with exit code 3"], terminal.shown
     assert os.path.exists("results/marks/a/n")
     assert not os.path.exists(f"/proc/{wait_for_file('pid').strip()}")
+
+
+def check_fewest_files():
+    """Forty helpers each have two saves open at once."""
+    command = f"exec {command_for(two_saves)}\n"
+    command += "".join(f"helper h{n}\nrun {command}" for n in range(39))
+    enough = 32 + (5 + 8) * 40
+    terminal = Terminal(command, setup=f"ulimit -n {enough - 1};")
+    assert terminal.finish() == 2 and b"ulimit -Hn to %d " % enough in terminal.shown
+    os.mkdir("arrived")
+    terminal = Terminal(command, setup=f"ulimit -n {enough};")
+    assert (terminal.finish(), terminal.shown) == (0, b""), terminal.shown
+
+
+def two_saves():
+    connections = [connect(), connect()]
+    for name, connection in enumerate(connections):
+        connection.sendall(b"marks %d\n" % name)
+        assert connection.recv(3) == b"ok\n"
+    os.mkdir(f"arrived/{os.getpid()}")
+    wait_until(lambda: len(os.listdir("arrived")) == 40)
+    assert [ask("1\n7end", connection) for connection in connections] == [b"ok\n"] * 2
 
 
 def main():
@@ -141,7 +176,9 @@ def main():
     check_every_way()
     check_real_programs()
     check_ctrl_c()
+    check_ctrl_c_in_a_flood()
     check_leftovers()
+    check_fewest_files()
 
 
 play_part(globals())
