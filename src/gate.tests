@@ -652,6 +652,21 @@ test "marks that are touched after they're checked, and before they're all sent,
     == ["granted total get-marks scorer/m", "failed total get-marks scorer/m"]
 }
 
+test "marks have no end if the part that has been sent already is changed" {
+  gate = new_gate()
+  size = 600_000
+  gate.answer_while(:scorer, "marks m\n{size}\n", near => near.add("{"7".repeat(size)}end\n"))
+  start(:total)
+  gate.answer_while(:total, "get-marks scorer/m\n", near => {
+    before = io.stat("marks/scorer/m") else panic("the marks are there")
+    io.open_to_write("marks/scorer/m").write_at(0, "9")
+    file_details.set_times("marks/scorer/m", before.modified, before.modified)
+    while near.next() is not none {}
+  })
+
+  expect logged().last() == "failed total get-marks scorer/m"
+}
+
 test "of marks that come at once under one name, those that stay on the disk are on offer" {
   gate = new_gate()
   replies = simulate(() => tasks.map_index(3, n => gate.ask(:scorer, "marks m\n1\n{n}end\n")))

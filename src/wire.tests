@@ -1,4 +1,5 @@
 import fake_net
+import file_details
 import sockets
 import system { FakeDisk }
 
@@ -98,4 +99,60 @@ test "whatever size a file reports, it arrives as it is or not at all" (
 
   expect was_sent == (contents.size == reported)
   expect body == if was_sent { contents } else { none }
+}
+
+// Positions in a file that's too long to be sent before its reader has begun.
+const tenth = 60_000
+type Tenth = Int where 0 <= it <= 9
+
+// Sends the paper, and runs `meddle` once its reader has had so many tenths.
+fn sent_while<E>(pause: Int, meddle: concurrent fn() fails E) -> List<u8>? {
+  var (near, far) = channel_pair()
+  var body = List<u8>(), has_meddled = false
+  (is_whole, _) = tasks.all(
+    () => {
+      _ = near.receive_body(piece => {
+        body.extend(piece)
+        if body.size > pause * tenth and not replace(edit has_meddled, true) { meddle() }
+      }) catch Broken(_) {
+        return false
+      }
+
+      true
+    },
+    () => far.send_file(io.open("paper")) catch _ {},
+  )
+
+  if is_whole { body } else { none }
+}
+
+type Pause = Int where 0 <= it <= 3
+
+test "whichever bytes change while a file is sent, and whatever its times say, it isn't accepted" (
+  pause: Pause,
+  changed: List<Tenth>,
+) {
+  before = List.filled(10 * tenth, u8(7))
+  Fs.files["paper"] = before
+  stat = io.stat("paper") else panic("the paper is there")
+  body = sent_while(pause, () => {
+    for at in changed { io.open_to_write("paper").write_at(at * tenth, [8]) }
+    file_details.set_times("paper", stat.modified, stat.modified)
+  })
+
+  expect (body is some(bytes) and bytes == before) == changed.is_empty()
+  expect (body is none) == not changed.is_empty()
+}
+
+test "a file still arrives if only its mode or its names change meanwhile" {
+  before = List.filled(10 * tenth, u8(7))
+  Fs.files["paper"] = before
+  way = each(0..3)
+  body = sent_while(0, () => match way {
+    0 => file_details.chmod("paper", 0o400)
+    1 => file_details.make_hard_link("paper", "other")
+    else => io.save("paper", "a new version")
+  })
+
+  expect body is some(bytes) and bytes == before
 }
