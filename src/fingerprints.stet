@@ -1,4 +1,4 @@
-// Tells whether a file of marks is still the one that was saved.
+// Tells whether a file is still as it was, such as marks since they were saved.
 import io
 import system
 import tasks
@@ -31,15 +31,17 @@ pub fn stamp_at(folder: io.Folder, path: Str) -> Stamp? {
   some(stamp_of(folder.open(path))) catch _ { none }
 }
 
-// Reads the whole file, and lets other requests be answered meanwhile.
 pub fn Fingerprint.matches(self, file: io.File) -> Bool {
-  stamp = stamp_of(file)
-  if not @allows(stamp) { return false }
+  @allows(stamp_of(file)) and checksum_of(file) == @checksum
+}
+
+// Reads the whole file, and lets other requests be answered meanwhile.
+pub fn checksum_of(file: io.File) -> u64 {
   var hash = xxh.Xxh64.new()
-  file.read_with(max_bytes: stamp.stat.size, chunk => {
+  file.read_with(max_bytes: file.stat().size, chunk => {
     if not tasks.yield_now() { fail Broken.stopped }
     hash.add(chunk)
   })
 
-  hash.digest() == @checksum
+  hash.digest()
 }

@@ -381,12 +381,11 @@ fn Gate.open_marks(self, path: Str, saved: Fingerprint) -> io.File {
 // is still in its place.
 fn Gate.send_marks(self, channel: Channel, file: io.File, path: Str, saved: Fingerprint) {
   claim before Channel.send_contents(_, sent, _) { identical(sent, file) }
-  claim if succeeds { xxh.Xxh64.digest returned saved.checksum }
+  claim if succeeds { Channel.send_contents(checksum: saved.checksum) returned _ }
 
-  var hash = xxh.Xxh64.new()
-  channel.send_contents(file, piece => hash.add(piece))
+  channel.send_contents(file, saved.checksum)
   is_in_place = fingerprints.stamp_at(@marks, path) is some(stamp) and saved.allows(stamp)
-  if not is_in_place or hash.digest() != saved.checksum {
+  if not is_in_place {
     Net.shutdown(channel.connection)
     fail @marks.error(path, :changed)
   }

@@ -5,6 +5,8 @@ import net
 import streams
 import system
 import tasks
+import xxh
+import ./fingerprints { checksum_of }
 
 // This is far longer than any path that Linux takes.
 const max_line_bytes = 65_536
@@ -44,46 +46,62 @@ pub fn Channel.send_line(self, line: Str) {
 pub fn Channel.send_body(self, body: [u8]) { @send(concat(["{body.size}\n", body, "end\n"])) }
 
 pub fn Channel.send_file(self, file: io.File) {
-  claim before Channel.send_contents(_, sent, _) { identical(sent, file) }
-  claim never uses files except [Channel.send_contents]
+  claim before Channel.send_contents(_, sent, checksum) {
+    identical(sent, file) and checksum_of returned checksum
+  }
 
-  @send_contents(file, _ => {})
+  claim before checksum_of(source) { identical(source, file) }
+  claim never uses files except [checksum_of, Channel.send_contents]
+
+  @send_contents(file, checksum_of(file))
   @send_line("end")
 }
 
-// Sends a body up to its closing line, and shows each piece to `see`. It fails if the file changed,
-// so a mix of two versions isn't accepted, or if its size was wrong, as in /proc or on a mounted
-// drive it may be.
-pub fn Channel.send_contents(self, file: io.File, see: fn([u8])) {
+// Sends a body up to its closing line. It fails if the file changed, so a mix of two versions isn't
+// accepted. A file's times can miss that, so the bytes that were sent have to match a checksum from
+// before, and so does the file afterward.
+pub fn Channel.send_contents(self, file: io.File, checksum: u64) {
+  claim if succeeds {
+    Channel.send_bytes returned some(checksum) and checksum_of returned checksum
+  }
+
+  claim before checksum_of(_) { Channel.send_bytes returned _ }
+
   // No other file is read.
   claim before io.File.read_with(source) { identical(source, file) }
   claim before io.File.read_at(source, _, _) { identical(source, file) }
   claim never uses files except [
     io.File.fail_if_changed,
     io.File.size,
+    io.File.stat,
     io.File.read_with,
     io.File.read_at,
   ]
 
   {
-    was_whole = file.fail_if_changed(() => {
-      size = file.size()
-      @send_line("{size}")
-      var left: Int = size, beyond: [u8; 1] = [0]
-      file.read_with(max_bytes: size, chunk => {
-        see(chunk)
-        @send(chunk)
-        left -= chunk.size
-      })
-
-      left == 0 and file.read_at(size, edit beyond) == 0
-    })
-
-    if not was_whole { fail Broken.wrong_size }
+    sent = file.fail_if_changed(() => @send_bytes(file)) else fail Broken.wrong_size
+    if sent != checksum or checksum_of(file) != checksum { fail file.error(:changed) }
   } catch e {
     Net.shutdown(@connection)  // Anything that followed would be taken for the rest of the file.
     fail e
   }
+}
+
+// Sends a file's size and bytes, and returns their checksum. That's none if the size was wrong, as
+// in /proc or on a mounted drive it may be.
+fn Channel.send_bytes(self, file: io.File) -> u64? {
+  claim if succeeds and result is some(checksum) { xxh.Xxh64.digest returned checksum }
+
+  size = file.size()
+  @send_line("{size}")
+  var left: Int = size, beyond: [u8; 1] = [0], hash = xxh.Xxh64.new()
+  file.read_with(max_bytes: size, chunk => {
+    hash.add(chunk)
+    @send(chunk)
+    left -= chunk.size
+  })
+
+  if left == 0 and file.read_at(size, edit beyond) == 0 { hash.digest() } else { none }
 }
 
 fn Channel.wait_for_more(edit self) {
