@@ -944,3 +944,44 @@ test "callers that are waiting for a place when a signal comes are refused and l
     }
   })
 }
+
+// What the author may do to the log during a run.
+type Clearing = empty | shorten | remove | replace | move
+
+fn Clearing.make(self) {
+  log: Path = "results/access.log"
+  match self {
+    :empty => io.open_to_write(log).resize(0)
+    :shorten => io.open_to_write(log).resize("earlier\n".size)
+    :remove => io.remove(log)
+    :replace => io.save(log, "")
+    :move => io.rename(log, "results/old.log")
+  }
+}
+
+test "however and whenever the log is cleared, no request fails and no later entry is lost" {
+  clearing = each(Clearing.all)
+  (request, expected) = each(
+    ("get key.txt\n", "ok\n7\nthe keyend\n"),
+    ("get other\n", "refused the rules don't give this helper that paper\n"),
+    ("marks m\n1\n7end\n", "ok\nok\n"),
+  )
+
+  operation = each(1..=120)
+  as_first_helper("helper a\nrun work\nread key.txt", process => {
+    io.save("results/access.log", "earlier\nand later\n")
+    (reply, was_cleared) = sim.pause_at_file_operation(
+      operation,
+      1s,
+      () => finish(send(request)) catch e { "{e}" },
+      _ => clearing.make() catch e { panic("the disk works: {e}") },
+    )
+
+    if operation == 120 { expect was_cleared is none }  // So no operation was left out.
+    expect reply == expected
+    expect finish(send("list\n")) == "ok\n8\nkey.txt\nend\n"
+    last_line = io.read_text("results/access.log").lines().last() else ""
+    expect json.decode<audit.Entry>(last_line).request == "list"
+    expect process.wait_for_exit(2m) == 0
+  })
+}
