@@ -52,5 +52,5 @@ None.
 - Marks count as changed if their bytes or their time of modification differ, and as replaced even by an exact copy. A new mode or a second hard link doesn't matter, so long as they can be read. Marks that are removed or replaced while they're being sent fail the request too.
 - A name for marks can't have a slash, or begin with a dot.
 - While nobody reads the gatekeeper's standard error, as in a pager, a refusal holds up every request.
-- If access.log is moved or removed during a run, a new one is begun.
+- If access.log is moved or removed during a run, a new one is begun. An entry that's being written just as the log is emptied, removed or replaced is written again, so it may appear twice, and requests wait while that keeps happening.
 - If the log can't be written, nothing is granted, the entry goes to standard error, and the run fails.

@@ -80,6 +80,21 @@ fn line_for(visit: Visit, outcome: Outcome, reason: Str?) -> Text {
   "{json.encode(entry)}\n"
 }
 
+// If the author empties, removes or replaces the log just as the lines are added, they may have
+// gone with it, so they're added again.
+fn append(log: Path, lines: Str) {
+  claim if succeeds {
+    any io.append_lines(file, written) returned _ {
+      identical(file, log) and written == lines.bytes
+    }
+  }
+
+  loop {
+    io.append_lines(log, lines) catch io.Error { reason: :changed, .. } { continue }
+    return
+  }
+}
+
 // The grant is on the disk when this returns. It fails at a shutdown, and then there's no grant.
 pub fn record_grant(log: Path, visit: Visit) {
   claim if succeeds { io.append_lines returned _ }
@@ -87,7 +102,7 @@ pub fn record_grant(log: Path, visit: Visit) {
     identical(file, log) and says(line, visit, :granted, none)
   }
 
-  semaphore.with_permit(Turn, () => io.append_lines(log, line_for(visit, :granted, none)))
+  semaphore.with_permit(Turn, () => append(log, line_for(visit, :granted, none)))
 }
 
 // Records what has already happened, so a shutdown waits for it. When this returns, the entry is on
@@ -116,7 +131,7 @@ fn write_backlog(log: Path) {
 
   lines = Backlog.take_all()
   if lines.is_empty() { return }  // An earlier turn wrote this task's line.
-  io.append_lines(log, lines.join("")) catch e {
+  append(log, lines.join("")) catch e {
     Backlog.lose(lines.size)
     Log.line("gatekeeper: what follows wasn't logged: {e}")
     for line in lines { io.print_error(line.trim()) }

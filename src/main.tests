@@ -980,8 +980,9 @@ test "however and whenever the log is cleared, no request fails and no later ent
     if operation == 120 { expect was_cleared is none }  // So no operation was left out.
     expect reply == expected
     expect finish(send("list\n")) == "ok\n8\nkey.txt\nend\n"
-    last_line = io.read_text("results/access.log").lines().last() else ""
-    expect json.decode<audit.Entry>(last_line).request == "list"
+    lines =
+      io.read_text("results/access.log").lines().filter(line => line is not "earlier" | "and later")
+    expect lines.map(line => json.decode<audit.Entry>(line).request).last() == "list"
     expect process.wait_for_exit(2m) == 0
   })
 }

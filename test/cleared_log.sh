@@ -10,7 +10,8 @@ for i in $(seq 100); do "$GATEKEEPER" get ann.txt > /dev/null || exit 1; done
 END
 
 cat > cleaner.sh <<'END'
-until [ -e ended.1 ] && [ -e ended.2 ] && [ -e ended.3 ] && [ -e ended.4 ]; do
+for i in $(seq 50); do
+  if [ -e ended.1 ] && [ -e ended.2 ] && [ -e ended.3 ] && [ -e ended.4 ]; then exit; fi
   sleep 0.04; : > results/access.log
   sleep 0.04; rm -f results/access.log
 done
