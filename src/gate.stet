@@ -117,6 +117,9 @@ pub fn Gate.answer(self, take connection: net.Conn) {
 
   claim never uses Channel.send_contents except [Channel.send_file, Gate.send_marks]
 
+  // There's no way to save marks that doesn't record their loss.
+  claim never uses io.Folder.save_with except [Gate.take_marks]
+
   // Only marks that have been saved are recorded, under their own sender and name.
   claim before ledger.record(sender, name, _, _) {
     any io.Folder.save_with(_, saved) returned _ { is_file_of(saved, sender.name, name) }
