@@ -1,6 +1,7 @@
 // How many requests can be answered at once, and the wait for a place among them.
 import error
 import tasks
+import unix
 import ./rules { Helper }
 
 // A helper or a request keeps up to three files open, and a request may briefly need a fourth. The
@@ -17,6 +18,12 @@ const requests_each = 2
 
 // Even where files are plentiful, each request takes memory.
 const plenty = 8192
+
+// How many files the gatekeeper may have open.
+pub fn file_limit() -> Int {
+  :ok(limit, _) = Process.resource_limit(:files) else panic("Linux has a limit on open files")
+  limit
+}
 
 // How many requests can be answered at once. Any more could leave no file free for the log.
 pub fn for_requests(helpers: [Helper], max_files: Int, is_in_terminal: Bool) -> Int {

@@ -16,6 +16,7 @@ import ./kernel { Kernel }
 import ./launch { Launch }
 import ./listing
 import ./progress
+import ./reception { Reception }
 import ./room
 import ./rules { Helper, Mistake, Rules }
 import ./selection { Selection, is_wanted }
@@ -31,9 +32,9 @@ pub data Problems { messages: List<LogLine> }
 // ran and succeeded, every entry was logged, and no list had papers hidden from it.
 pub fn run(rules_file: Path, papers_folder: Path, results: Path, only: [Text]) -> Bool {
   // The gate serves the author's papers folder, to the helpers in the author's rules.
-  claim before serve(gate, _, _, _) {
+  claim before Reception.serve(reception) {
     any io.Folder.open_to_read(path) returned papers {
-      identical(path, papers_folder) and identical(papers, gate.papers)
+      identical(path, papers_folder) and identical(papers, reception.gate.papers)
     }
   }
 
@@ -103,8 +104,10 @@ pub fn run(rules_file: Path, papers_folder: Path, results: Path, only: [Text]) -
   claim before launch_and_serve(_, _, _, _) { Kernel.is_caller_alive returned true }
 
   // There's room for two requests at once from each helper that could be running.
-  claim before serve(_, _, _, places) {
-    any launch.start_all(launched, _) returned _ { places >= 2 * room.most_at_once(launched) }
+  claim before Reception.serve(reception) {
+    any launch.start_all(launched, _) returned _ {
+      reception.places >= 2 * room.most_at_once(launched)
+    }
   }
 
   // Once it's listening, every way out looks for callers.
@@ -113,7 +116,7 @@ pub fn run(rules_file: Path, papers_folder: Path, results: Path, only: [Text]) -
   exam = load_rules(rules_file)
   Selection { chosen, left_out } = Selection.of(exam.helpers, only)
   check_kernel()
-  places = room.for_requests(chosen, max_files(), terminal.is_in_reach())
+  places = room.for_requests(chosen, room.file_limit(), terminal.is_in_reach())
   papers = io.Folder.open_to_read(papers_folder)
   if io.is_within(results, papers_folder) or io.is_within(papers_folder, results) {
     fail error.other("the papers and the results need separate folders, neither inside the other")
@@ -147,15 +150,15 @@ fn launch_and_serve(helpers: [Helper], take papers: io.Folder, results: Path, pl
   marks = io.Folder.open_or_create("{results}/marks")
   socket: Path = "{results}/socket"
   settings = helper_settings(results)
-  listener = net.listen_at(socket)
+  gate = Gate { papers, marks, log: "{results}/access.log" }
+  reception = Reception { gate, listener: net.listen_at(socket), socket, places }
 
   // Nothing is accepted until the first helpers are on the roster, so an early caller just waits.
   Launch { running, failure } = launch.start_all(helpers, settings)
-  gate = Gate { papers, marks, log: "{results}/access.log" }
   has_succeeded = with audit.Turn = audit.one_at_a_time() {
     if failure is some(e) {
       // This is first, while they can still be traced.
-      turn_away_waiting(gate, listener, socket, places)
+      reception.turn_away_waiting()
       launch.stop_all(running)
       fail e
     }
@@ -167,7 +170,7 @@ fn launch_and_serve(helpers: [Helper], take papers: io.Folder, results: Path, pl
           _ = tasks.sleep(last_call)
           all_succeeded
         },
-        () => serve(gate, listener, socket, places),
+        () => reception.serve(),
       )
     )
   }
@@ -191,56 +194,6 @@ fn launch_and_serve(helpers: [Helper], take papers: io.Folder, results: Path, pl
   }
 
   has_succeeded and lost == 0 and hiding.is_empty() and unsaved.is_empty()
-}
-
-// Answers callers until it's canceled, and then refuses those that were still waiting.
-fn serve(gate: Gate, listener: net.Conn, socket: Path, places: Int) {
-  tasks.workers(
-    max_tasks: places + 1,
-    () => admit(gate, listener, places),
-    admitted => gate.answer(take admitted.0),
-  )
-
-  turn_away_waiting(gate, listener, socket, places)
-}
-
-// The next caller is accepted before it has a place, so that its wait can be noticed.
-fn admit(gate: Gate, listener: net.Conn, places: Int) -> tasks.Next<(net.Conn, room.Place)> {
-  match listener.next_client() {
-    :ok(caller) => {
-      if room.wait_for_place(places) is some(place) { return :ok((caller, place)) }
-      var waiting = some(caller)
-      tasks.uncanceled(forever, () => gate.turn_away(waiting.take() else panic("this runs once")))
-      :done
-    }
-    :not_yet => :not_yet
-    :done => :done
-  }
-}
-
-fn turn_away_waiting(gate: Gate, listener: net.Conn, socket: Path, places: Int) {
-  tasks.uncanceled(forever, () => {
-    // Nobody can join the queue after this.
-    io.remove(socket) catch e { Log.line("gatekeeper: can't remove the socket: {e}") }
-
-    // A busy pool's accept could time out with callers left, so the last one is made alone.
-    while next_waiting(listener) is :ok(first) {
-      gate.turn_away(first)
-      tasks.workers(max_tasks: places, () => next_waiting(listener), next => gate.turn_away(next))
-    }
-  })
-}
-
-fn max_files() -> Int {
-  :ok(limit, _) = Process.resource_limit(:files) else panic("Linux has a limit on open files")
-  limit
-}
-
-fn next_waiting(listener: net.Conn) -> tasks.Next<net.Conn> {
-  match tasks.limit_waits(room.time_to_accept, () => Net.accept(listener)) {
-    :ok(connection) => :ok(connection)
-    else => :done
-  }
 }
 
 fn load_rules(file: Path) -> Rules {
