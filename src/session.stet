@@ -17,6 +17,7 @@ import ./launch { Launch }
 import ./listing
 import ./progress
 import ./reception { Reception }
+import ./results { Results }
 import ./room
 import ./rules { Helper, Mistake, Rules }
 import ./selection { Selection, is_wanted }
@@ -30,7 +31,7 @@ pub data Problems { messages: List<LogLine> }
 
 // Runs the helpers that `only` names, or all of them if it's empty. Returns whether each of those
 // ran and succeeded, every entry was logged, and no list had papers hidden from it.
-pub fn run(rules_file: Path, papers_folder: Path, results: Path, only: [Text]) -> Bool {
+pub fn run(rules_file: Path, papers_folder: Path, results_folder: Path, only: [Text]) -> Bool {
   // The gate serves the author's papers folder, to the helpers in the author's rules.
   claim before Reception.serve(reception) {
     any io.Folder.open_to_read(path) returned papers {
@@ -118,7 +119,7 @@ pub fn run(rules_file: Path, papers_folder: Path, results: Path, only: [Text]) -
   check_kernel()
   places = room.for_requests(chosen, room.file_limit(), terminal.is_in_reach())
   papers = io.Folder.open_to_read(papers_folder)
-  if io.is_within(results, papers_folder) or io.is_within(papers_folder, results) {
+  if io.is_within(results_folder, papers_folder) or io.is_within(papers_folder, results_folder) {
     fail error.other("the papers and the results need separate folders, neither inside the other")
   }
 
@@ -131,26 +132,26 @@ pub fn run(rules_file: Path, papers_folder: Path, results: Path, only: [Text]) -
 
   with Enrolled = Enrollment(Roster { gatekeeper_pid: Process.pid() }),
       callers.Turn = semaphore.Semaphore.new(1) {
-    launch_and_serve(chosen, papers, results, places)
+    launch_and_serve(chosen, papers, results_folder, places)
   }
 }
 
-fn launch_and_serve(helpers: [Helper], take papers: io.Folder, results: Path, places: Int) -> Bool {
+fn launch_and_serve(
+  helpers: [Helper],
+  take papers: io.Folder,
+  results_folder: Path,
+  places: Int,
+) -> Bool {
   claim before launch.start_all(launched, _) { launched == helpers }
   claim before launch.start(helper, _) { helpers.has(helper) and launch.is_ready(helper) }
   claim if succeeds and result {
     every helper in helpers { progress.wait_for_outcome(helper.name) returned :succeeded }
   }
 
-  io.make_private_folders(results)
-  _lock = io.lock("{results}/", 0s) catch io.Error { reason: :busy, .. } {
-    fail error.other("another gatekeeper is using {results}")
-  }
-
-  marks = io.Folder.open_or_create("{results}/marks")
-  socket: Path = "{results}/socket"
+  results = Results.open(results_folder)
+  gate = Gate { papers, marks: results.open_marks(), log: results.log() }
   settings = helper_settings(results)
-  gate = Gate { papers, marks, log: "{results}/access.log" }
+  socket = results.socket()
   reception = Reception { gate, listener: net.listen_at(socket), socket, places }
 
   // Nothing is accepted until the first helpers are on the roster, so an early caller just waits.
@@ -217,8 +218,8 @@ fn check_kernel() {
 }
 
 // Both paths are absolute, since a helper may change its working folder.
-fn helper_settings(results: Path) -> List<exec.EnvVar> {
+fn helper_settings(results: Results) -> List<exec.EnvVar> {
   :ok(program) = Process.program_path() else fail error.other("can't find this program's file")
-  socket = "{io.real_path(results)}/socket"
+  socket = results.absolute_socket()
   [exec.any_env("GATEKEEPER", program), exec.any_env("GATEKEEPER_SOCKET", socket)]
 }
