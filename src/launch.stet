@@ -21,9 +21,6 @@ const time_to_notice_signal = 10ms
 // Dropping it kills the helper, along with all that it started.
 pub type Running { pub readonly name: HelperName, child: exec.Child }
 
-// The helpers that have started, and why the next one couldn't, if the launch was cut short.
-pub data Launch { running: List<Running>, failure: error.Error? }
-
 pub spec fn is_ready(helper: Helper) -> Bool {
   every line in helper.afters { progress.wait_for_outcome(line.name) returned :succeeded }
 }
@@ -38,17 +35,25 @@ pub fn leave_out(helper: Helper) {
   progress.settle(helper.name, :left_out)
 }
 
-// Starts all the helpers that wait for no other.
-pub fn start_all(helpers: [Helper], settings: [exec.EnvVar]) -> Launch {
+// Starts the helpers that wait for no other, as far as the first that can't start.
+pub fn start_all(helpers: [Helper], settings: [exec.EnvVar]) -> List<Running> {
   claim before start(helper, _) { helpers.has(helper) and helper.afters.is_empty() }
 
   var running = List<Running>()
   for helper in helpers {
-    if not helper.afters.is_empty() { continue }
-    running.push(start(helper, settings) catch e { return Launch { running, failure: e } })
+    if helper.afters.is_empty() { running.push(start_or_give_up(helper, settings) else break) }
   }
 
-  Launch { running, failure: none }
+  running
+}
+
+// A helper that can't start ends the whole run, so no other is tried after it.
+fn start_or_give_up(helper: Helper, settings: [exec.EnvVar]) -> Running? {
+  if progress.has_given_up() { return none }
+  some(start(helper, settings)) catch e {
+    progress.give_up(e)
+    none
+  }
 }
 
 // Starts a helper, and puts it on the roster.
@@ -125,7 +130,7 @@ fn run_or_skip(helper: Helper, settings: [exec.EnvVar]) -> Outcome {
     return :skipped
   }
 
-  running = start_in_turn(helper, settings) else return :skipped
+  running = start_in_turn(helper, settings) else return :not_started
   running.finish()
 }
 
@@ -151,11 +156,7 @@ fn first_that_failed(helper: Helper) -> Text? {
 fn start_in_turn(helper: Helper, settings: [exec.EnvVar]) -> Running? {
   _ = tasks.sleep(time_to_notice_signal)
   semaphore.with_permit(callers.Turn, () => {
-    if tasks.is_canceled() or progress.failure_to_start() is not none { return none }
-    some(start(helper, settings)) catch e {
-      progress.give_up(e)
-      none
-    }
+    if tasks.is_canceled() { none } else { start_or_give_up(helper, settings) }
   }) catch _ {
     none
   }

@@ -9,7 +9,12 @@ const time_to_stall = 200ms
 const changed = tasks.Notify.new()
 const gave_up = tasks.Notify.new()
 
-pub type Outcome = succeeded | failed | skipped | left_out
+pub type Outcome =
+  | succeeded
+  | failed
+  | skipped      // One that it names didn't succeed.
+  | left_out     // No `--only` names it.
+  | not_started  // Its time came, but it couldn't start, or the run was already ending.
 
 shared port Progress = Board {
   begin_request,
@@ -23,7 +28,7 @@ shared port Progress = Board {
   settle,
   outcome_of,
   give_up,
-  failure,
+  failure_to_start,
 }
 
 default Progress = Board {}
@@ -90,7 +95,7 @@ fn Board.give_up(edit self, take failure: error.Error) {
   gave_up.wake_all()
 }
 
-fn Board.failure(self) -> error.Error? { @first_failure }
+fn Board.failure_to_start(self) -> error.Error? { @first_failure }
 
 // A list or a save that's under way. Its helper's outcome isn't settled until this is dropped.
 pub unique type Pending { helper: Text, id: Int } cleanup Progress.end_request(helper, id)
@@ -145,18 +150,14 @@ fn wait_for(helper: Str, test: nonblocking fn() -> Bool) {
   _ = tasks.uncanceled(forever, () => changed.derive_from_text(helper).wait_until(forever, test))
 }
 
-// Records why a helper that had waited couldn't start, which ends the run.
+// Records why a helper couldn't start, which ends the run.
 pub fn give_up(take failure: error.Error) { Progress.give_up(failure) }
 
-pub fn failure_to_start() -> error.Error? { Progress.failure() }
+pub fn failure_to_start() -> error.Error? { Progress.failure_to_start() }
 
-// Runs `f`, and cancels it as a signal would if a helper can't start. It then fails with the
-// reason.
+pub fn has_given_up() -> Bool { failure_to_start() is not none }
+
+// Runs `f`, and cancels it as a signal would if a helper can't start.
 pub fn until_given_up(f: fn() -> Bool) -> Bool {
-  has_succeeded = tasks.cancel_when(f, () => {
-    _ = gave_up.wait_until(forever, () => Progress.failure() is not none)
-  })
-
-  if Progress.failure() is some(e) { fail e }
-  has_succeeded
+  tasks.cancel_when(f, () => { _ = gave_up.wait_until(forever, has_given_up) })
 }

@@ -13,7 +13,7 @@ import ./callers { Enrolled, Enrollment, Roster }
 import ./check
 import ./gate { Gate }
 import ./kernel { Kernel }
-import ./launch { Launch }
+import ./launch { Running }
 import ./listing
 import ./progress
 import ./reception { Reception }
@@ -131,7 +131,8 @@ pub fn run(rules_file: Path, papers_folder: Path, results_folder: Path, only: [T
   for helper in left_out { launch.leave_out(helper) }
 
   with Enrolled = Enrollment(Roster { gatekeeper_pid: Process.pid() }),
-      callers.Turn = semaphore.Semaphore.new(1) {
+      callers.Turn = semaphore.Semaphore.new(1),
+      audit.Turn = audit.one_at_a_time() {
     launch_and_serve(chosen, papers, results_folder, places)
   }
 }
@@ -155,26 +156,15 @@ fn launch_and_serve(
   reception = Reception { gate, listener: net.listen_at(socket), socket, places }
 
   // Nothing is accepted until the first helpers are on the roster, so an early caller just waits.
-  Launch { running, failure } = launch.start_all(helpers, settings)
-  has_succeeded = with audit.Turn = audit.one_at_a_time() {
-    if failure is some(e) {
-      // This is first, while they can still be traced.
-      reception.turn_away_waiting()
-      launch.stop_all(running)
-      fail e
-    }
-
-    progress.until_given_up(
-      () => tasks.cancel_when(
-        () => {
-          all_succeeded = launch.finish_all(helpers, running, settings)
-          _ = tasks.sleep(last_call)
-          all_succeeded
-        },
-        () => reception.serve(),
-      )
-    )
+  running = launch.start_all(helpers, settings)
+  has_succeeded = if progress.has_given_up() {
+    stop_before_serving(reception, running)
+    false
+  } else {
+    serve_during(reception, () => launch.finish_all(helpers, running, settings))
   }
+
+  if progress.failure_to_start() is some(e) { fail e }
 
   lost = audit.lost_entries()
   if lost > 0 {
@@ -195,6 +185,26 @@ fn launch_and_serve(
   }
 
   has_succeeded and lost == 0 and hiding.is_empty() and unsaved.is_empty()
+}
+
+// The callers are refused first, while they can still be traced to their helpers.
+fn stop_before_serving(reception: Reception, running: [Running]) {
+  reception.turn_away_waiting()
+  launch.stop_all(running)
+}
+
+// Answers callers until just after `work` has ended. Both are canceled if a helper can't start.
+fn serve_during(reception: Reception, work: fn() -> Bool) -> Bool {
+  progress.until_given_up(
+    () => tasks.cancel_when(
+      () => {
+        has_succeeded = work()
+        _ = tasks.sleep(last_call)
+        has_succeeded
+      },
+      () => reception.serve(),
+    )
+  )
 }
 
 fn load_rules(file: Path) -> Rules {
