@@ -6,9 +6,9 @@ import tasks
 import unix
 import ./callers { Enrolled, Launched }
 import ./ledger
-import ./listing
 import ./progress { Outcome }
 import ./rules { Helper, HelperName }
+import ./shortfalls
 import ./terminal
 
 // How long a helper has to clean up, between SIGTERM and SIGKILL.
@@ -26,7 +26,7 @@ pub spec fn is_ready(helper: Helper) -> Bool {
 }
 
 pub spec fn has_lost_nothing(helper: Str) -> Bool {
-  any progress.lost_marks(asked) returned names { asked == helper and names.is_empty() }
+  any shortfalls.lost_marks(asked) returned names { asked == helper and names.is_empty() }
 }
 
 // A helper that's left out hasn't succeeded in this run, so any that waits for it is skipped.
@@ -146,7 +146,7 @@ fn first_that_failed(helper: Helper) -> Text? {
   // A save that was handed to another process may have failed since the outcome was settled.
   for line in helper.afters {
     if progress.wait_for_outcome(line.name) is not :succeeded { return line.name }
-    if not progress.lost_marks(line.name).is_empty() { return line.name }
+    if not shortfalls.lost_marks(line.name).is_empty() { return line.name }
   }
 
   none
@@ -165,16 +165,16 @@ fn start_in_turn(helper: Helper, settings: [exec.EnvVar]) -> Running? {
 fn Running.finish(self) -> Outcome {
   claim if result is :succeeded {
     any exec.wait_for_end(child) returned :exited(0) { identical(child, @child) }
-      and listing.had_papers_hidden(@name) returned false
+      and shortfalls.had_papers_hidden(@name) returned false
       and has_lost_nothing(@name)
   }
 
-  claim before listing.had_papers_hidden(_) { progress.finish_requests(@name) returned _ }
-  claim before progress.lost_marks(_) { progress.finish_requests(@name) returned _ }
+  claim before shortfalls.had_papers_hidden(_) { progress.finish_requests(@name) returned _ }
+  claim before shortfalls.lost_marks(_) { progress.finish_requests(@name) returned _ }
 
   has_exited_well = @wait()
   progress.finish_requests(@name)
-  is_complete = not listing.had_papers_hidden(@name) and progress.lost_marks(@name).is_empty()
+  is_complete = not shortfalls.had_papers_hidden(@name) and shortfalls.lost_marks(@name).is_empty()
   if has_exited_well and is_complete { :succeeded } else { :failed }
 }
 

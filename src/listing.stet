@@ -2,6 +2,7 @@
 import io
 import system
 import ./paths { PaperPath, Pattern, names_in }
+import ./shortfalls { Shortfalls }
 
 // Something in the papers folder that a list can't see into, or can't print.
 pub data Obstacle { path: Text, names: List<Text>, cause: Cause }
@@ -67,42 +68,6 @@ fn could_hold_papers(folder: PaperPath, patterns: [Pattern]) -> Bool {
   patterns.any(pattern => pattern.reaches_into(folder.names))
 }
 
-shared port Hiding = Paths { add, all, has_helper }
-
-default Hiding = Paths {}
-
-// What has hidden papers, and the helpers that it hid them from.
-type Paths { paths: Set<Text> = Set(), helpers: Set<Text> = Set() }
-
-fn Paths.add(edit self, path: Str, helper: Str) {
-  claim @paths.has(path) and @paths.has_all(old @paths)
-  claim @helpers.has(helper) and @helpers.has_all(old @helpers)
-
-  @paths.add(path)
-  @helpers.add(helper)
-}
-
-fn Paths.has_helper(self, helper: Str) -> Bool { @helpers.has(helper) }
-
-fn Paths.all(self) -> List<Text> {
-  claim result.size == @paths.size
-
-  @paths.keys()
-}
-
-// The links, names and folders that have hidden papers from a list, at any time in this run.
-pub fn paths_that_hid_papers() -> List<Text> {
-  claim Hiding.all returned result
-
-  Hiding.all()
-}
-
-pub fn had_papers_hidden(helper: Str) -> Bool {
-  claim Hiding.has_helper(helper) returned result
-
-  Hiding.has_helper(helper)
-}
-
 // The answer to `list`. What it has to leave out is reported, and remembered if that hides papers.
 pub fn papers_matching(papers: io.Folder, patterns: [Pattern], helper: Str) -> List<PaperPath> {
   claim if succeeds {
@@ -120,22 +85,25 @@ pub fn papers_matching(papers: io.Folder, patterns: [Pattern], helper: Str) -> L
   claim after survey(_, _) returned found {
     every obstacle in found.obstacles {
       patterns.all(pattern => not obstacle.hides_papers_from(pattern))
-        or Hiding.add(obstacle.path, helper) called
+        or Shortfalls.hide_papers(obstacle.path, helper) called
     }
   }
 
   // If the papers folder itself can't be listed, it hides every line's papers.
   found = survey(papers, patterns) catch e {
-    if e.reason is not :canceled and not patterns.is_empty() { Hiding.add(papers.name, helper) }
+    if e.reason is not :canceled and not patterns.is_empty() {
+      Shortfalls.hide_papers(papers.name, helper)
+    }
+
     fail e
   }
 
   for at, obstacle in found.obstacles {
     invariant every earlier in found.obstacles[..at] {
-      not earlier.fails_the_run(patterns) or Hiding.add(earlier.path, helper) called
+      not earlier.fails_the_run(patterns) or Shortfalls.hide_papers(earlier.path, helper) called
     }
 
-    if obstacle.fails_the_run(patterns) { Hiding.add(obstacle.path, helper) }
+    if obstacle.fails_the_run(patterns) { Shortfalls.hide_papers(obstacle.path, helper) }
   }
 
   for obstacle in found.obstacles {

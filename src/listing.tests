@@ -1,5 +1,6 @@
 import file_details
 import system { FakeDisk, FakeLog }
+import ./shortfalls { had_papers_hidden, paths_that_hid_papers }
 
 const all_papers: [Str] = ["a/a/a", "a/a/b", "a/ab", "a/b/a", "ab/a", "b"]
 

@@ -2,6 +2,7 @@
 import error
 import net
 import tasks
+import ./shortfalls { Shortfalls }
 
 // How often the saves of a helper that has ended are looked at, to see whether they've stalled.
 const time_to_stall = 200ms
@@ -20,9 +21,6 @@ shared port Progress = Board {
   begin_request,
   end_request,
   has_requests,
-  lose_marks,
-  keep_marks,
-  lost_marks,
   end,
   has_ended,
   settle,
@@ -33,11 +31,9 @@ shared port Progress = Board {
 
 default Progress = Board {}
 
-// `lost` goes by helper and name of marks, and has the latest request that failed to save them.
 type Board {
   requests: Map<Text, Set<Int>> = Map(),
   last_request: Int = 0,
-  lost: Map<Text, Map<Text, Int>> = Map(),
   ended: Set<Text> = Set(),
   outcomes: Map<Text, Outcome> = Map(),
   first_failure: error.Error? = none,
@@ -57,19 +53,6 @@ fn Board.end_request(edit self, helper: Str, id: Int) {
 fn Board.has_requests(self, helper: Str) -> Bool {
   @requests.get(helper) is some(ids) and not ids.is_empty()
 }
-
-fn Board.lose_marks(edit self, helper: Str, name: Str, id: Int) {
-  edit latest = @lost.get_or_insert(helper, Map()).get_or_insert(name, id)
-  latest = max(latest, id)
-}
-
-// A draft that's slow to be saved doesn't make up for the final marks that were lost meanwhile.
-fn Board.keep_marks(edit self, helper: Str, name: Str, id: Int) {
-  edit lost = @lost.get(helper) else return
-  if lost.get(name) is some(latest) and latest < id { _ = lost.swap_remove(name) }
-}
-
-fn Board.lost_marks(self, helper: Str) -> List<Text> { @lost.get(helper)?.keys() else [] }
 
 fn Board.end(edit self, helper: Str) {
   @ended.add(helper)
@@ -107,17 +90,10 @@ pub fn Pending.new(helper: Str) -> Pending {
 }
 
 // Records that this request's marks couldn't be saved.
-pub fn Pending.lose_marks(self, name: Str) { Progress.lose_marks(@helper, name, @id) }
+pub fn Pending.lose_marks(self, name: Str) { Shortfalls.lose_marks(@helper, name, @id) }
 
 // Records that they've been saved.
-pub fn Pending.keep_marks(self, name: Str) { Progress.keep_marks(@helper, name, @id) }
-
-// The names under which a helper's last marks couldn't be saved.
-pub fn lost_marks(helper: Str) -> List<Text> {
-  claim Progress.lost_marks(helper) returned result
-
-  Progress.lost_marks(helper)
-}
+pub fn Pending.keep_marks(self, name: Str) { Shortfalls.keep_marks(@helper, name, @id) }
 
 // Runs until it's canceled. Once a helper has ended, all that it sent is there to be read, and then
 // the connection's end. So if there's nothing to read, it has handed the connection to another

@@ -21,6 +21,7 @@ import ./results { Results }
 import ./room
 import ./rules { Helper, Mistake, Rules }
 import ./selection { Selection, is_wanted }
+import ./shortfalls
 import ./terminal
 
 // After the last helper ends, this is the time to finish the requests that aren't waited for.
@@ -96,10 +97,10 @@ pub fn run(rules_file: Path, papers_folder: Path, results_folder: Path, only: [T
 
   // It succeeds only if no list had papers hidden from it, and no list comes after that's asked.
   claim if succeeds and result {
-    any listing.paths_that_hid_papers() returned paths { paths.is_empty() }
+    any shortfalls.paths_that_hid_papers() returned paths { paths.is_empty() }
   }
 
-  claim before listing.papers_matching(_, _, _) { listing.paths_that_hid_papers never called }
+  claim before listing.papers_matching(_, _, _) { shortfalls.paths_that_hid_papers never called }
 
   // No helper starts on a kernel that can't confirm a caller.
   claim before launch_and_serve(_, _, _, _) { Kernel.is_caller_alive returned true }
@@ -171,13 +172,13 @@ fn launch_and_serve(
     Log.line("gatekeeper: the log is missing {lost} of its entries")
   }
 
-  hiding = listing.paths_that_hid_papers()
+  hiding = shortfalls.paths_that_hid_papers()
   for path in hiding {
     Log.line("gatekeeper: the run failed, since {path} hid papers from a list")
   }
 
   unsaved = helpers.flat_map(helper => {
-    progress.lost_marks(helper.name).map(name => "{helper.name}/{name}")
+    shortfalls.lost_marks(helper.name).map(name => "{helper.name}/{name}")
   })
 
   for path in unsaved {
