@@ -31,7 +31,8 @@ const last_call = 200ms
 pub data Problems { messages: List<LogLine> }
 
 // Runs the helpers that `only` names, or all of them if it's empty. Returns whether each of those
-// ran and succeeded, every entry was logged, and no list had papers hidden from it.
+// ran and succeeded, every entry was logged, no list had papers hidden from it and no marks were
+// lost. Fails if the run or one of its helpers can't start.
 pub fn run(rules_file: Path, papers_folder: Path, results_folder: Path, only: [Text]) -> Bool {
   // The gate serves the author's papers folder, to the helpers in the author's rules.
   claim before Reception.serve(reception) {
@@ -131,11 +132,14 @@ pub fn run(rules_file: Path, papers_folder: Path, results_folder: Path, only: [T
 
   for helper in left_out { launch.leave_out(helper) }
 
-  with Enrolled = Enrollment(Roster { gatekeeper_pid: Process.pid() }),
+  has_succeeded = with Enrolled = Enrollment(Roster { gatekeeper_pid: Process.pid() }),
       callers.Turn = semaphore.Semaphore.new(1),
       audit.Turn = audit.one_at_a_time() {
     launch_and_serve(chosen, papers, results_folder, places)
   }
+
+  has_losses = report_losses(chosen)
+  has_succeeded and not has_losses
 }
 
 fn launch_and_serve(
@@ -166,26 +170,7 @@ fn launch_and_serve(
   }
 
   if progress.failure_to_start() is some(e) { fail e }
-
-  lost = audit.lost_entries()
-  if lost > 0 {
-    Log.line("gatekeeper: the log is missing {lost} of its entries")
-  }
-
-  hiding = shortfalls.paths_that_hid_papers()
-  for path in hiding {
-    Log.line("gatekeeper: the run failed, since {path} hid papers from a list")
-  }
-
-  unsaved = helpers.flat_map(helper => {
-    shortfalls.lost_marks(helper.name).map(name => "{helper.name}/{name}")
-  })
-
-  for path in unsaved {
-    Log.line("gatekeeper: the run failed, since the marks {path} couldn't be saved")
-  }
-
-  has_succeeded and lost == 0 and hiding.is_empty() and unsaved.is_empty()
+  has_succeeded
 }
 
 // The callers are refused first, while they can still be traced to their helpers.
@@ -206,6 +191,30 @@ fn serve_during(reception: Reception, work: fn() -> Bool) -> Bool {
       () => reception.serve(),
     )
   )
+}
+
+// Reports each thing that fails a run whatever its helpers' exit codes, and returns whether there
+// was any.
+fn report_losses(helpers: [Helper]) -> Bool {
+  unlogged = audit.lost_entries()
+  if unlogged > 0 {
+    Log.line("gatekeeper: the log is missing {unlogged} of its entries")
+  }
+
+  hiding = shortfalls.paths_that_hid_papers()
+  for path in hiding {
+    Log.line("gatekeeper: the run failed, since {path} hid papers from a list")
+  }
+
+  unsaved = helpers.flat_map(helper => {
+    shortfalls.lost_marks(helper.name).map(name => "{helper.name}/{name}")
+  })
+
+  for path in unsaved {
+    Log.line("gatekeeper: the run failed, since the marks {path} couldn't be saved")
+  }
+
+  unlogged > 0 or not hiding.is_empty() or not unsaved.is_empty()
 }
 
 fn load_rules(file: Path) -> Rules {
