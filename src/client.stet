@@ -4,7 +4,8 @@ import file_details
 import io
 import net
 import settings
-import ./wire { Broken, Channel }
+import ./reasons { Broken }
+import ./wire { Channel }
 
 // The gatekeeper said no, or tried and couldn't.
 pub type Denial = refused(Text) | failed(Text)

@@ -4,7 +4,7 @@ import system
 import tasks
 import unix
 import xxh
-import ./wire { Broken }
+import ./reasons { Broken }
 
 // Which file it is, and when it was last written. An inode is soon used again, so the time of its
 // creation is kept with it.

@@ -13,8 +13,9 @@ import ./ledger
 import ./listing
 import ./paths { PaperPath }
 import ./progress { Pending }
+import ./reasons { Broken, Refusal }
 import ./rules { Helper }
-import ./wire { Broken, Channel }
+import ./wire { Channel }
 
 // This keeps a silent stranger from holding a connection forever.
 const time_to_ask = 1m
@@ -25,21 +26,6 @@ const max_opens = 100
 // `papers` is held open, and follows no link at any step of a path. So there's no moment between a
 // check and the open at which one could be swapped in.
 pub data Gate { papers: io.Folder, marks: io.Folder, log: Path }
-
-table Refusal     | message: Str {
-  stranger        | "the caller wasn't traced to a helper"
-  unknown_request | "there's no such request"
-  not_plain       | "a path has to be below the papers folder, with no empty, . or .. part"
-  not_allowed     | "the rules don't give this helper that paper"
-  missing         | "there's no such paper"
-  not_a_file      | "that isn't a regular file"
-  link            | "the path has a symbolic link in it"
-  denied          | "the file's permissions forbid it, or its path had a link in it just then"
-  hard_link       | "the file has a second hard link"
-  marks_name      | "marks need a file name with no / in it and no . at its start"
-  not_offered     | "no helper that this one waited for saved those marks in this run"
-  touched         | "those marks have been changed, removed or replaced since they were saved"
-}
 
 // Whether `visit` has the caller that was traced, and the request that was read.
 spec fn is_this_visit(visit: Visit) -> Bool {

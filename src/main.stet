@@ -6,8 +6,8 @@ import settings
 import sockets
 import system
 import ./client
+import ./reasons
 import ./session
-import ./wire
 
 // Launches marking helpers, and serves each only the exam files that it's allowed.
 type Command =
@@ -83,7 +83,7 @@ fn main() -> u8 {
       error.Error(problem) => report(2, "{problem}")
       settings.Invalid(problem) => report(2, "{problem}")
       client.Denial(:failed(reason)) => report(3, "failed: {reason}")
-      wire.Broken(broken) => report(3, "failed: {broken.message}")
+      reasons.Broken(broken) => report(3, "failed: {broken.message}")
       io.Error(problem) => report(3, "failed: {problem}")
     }
   }

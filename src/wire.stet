@@ -7,19 +7,10 @@ import system
 import tasks
 import xxh
 import ./fingerprints { checksum_of }
+import ./reasons { Broken }
 
 // This is far longer than any path that Linux takes.
 const max_line_bytes = 65_536
-
-// Why a conversation couldn't go on.
-pub table Broken | message: Str {
-  hung_up        | "the other end hung up"
-  too_slow       | "the other end took too long"
-  stopped        | "the gatekeeper was stopping"
-  long_line      | "a line was too long"
-  unexpected     | "the other end sent something unexpected"
-  wrong_size     | "the body wasn't the size that it said"
-}
 
 fn broken_by(e: error.Error) -> Broken {
   if e.cause is :timed_out { :too_slow } else if e.cause is :stopped { :stopped } else { :hung_up }
