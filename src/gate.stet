@@ -11,6 +11,7 @@ import ./callers { Roster }
 import ./fingerprints { Fingerprint }
 import ./ledger
 import ./listing
+import ./paper_files
 import ./paths { PaperPath }
 import ./progress { Pending }
 import ./reasons { Broken, Refusal }
@@ -19,9 +20,6 @@ import ./wire { Channel }
 
 // This keeps a silent stranger from holding a connection forever.
 const time_to_ask = 1m
-
-// A paper that's replaced just as it's opened is opened again, up to this many times in all.
-const max_opens = 100
 
 // `papers` is held open, and follows no link at any step of a path. So there's no moment between a
 // check and the open at which one could be swapped in.
@@ -264,7 +262,7 @@ fn Gate.serve(self, edit channel: Channel, visit: Visit) {
   helper = visit.caller.helper else fail Refusal.stranger
   match visit.request.cut(' ') {
     ("get", some(path)) => {
-      paper = @open_paper(helper, path)
+      paper = paper_files.open(@papers, helper, path)
       @grant(channel, visit)
       channel.send_file(paper)
     }
@@ -310,48 +308,6 @@ fn marks_list_body(offered: [Text]) -> List<u8> {
 fn Gate.grant(self, channel: Channel, visit: Visit) {
   audit.record_grant(@log, visit)
   channel.send_line("ok")
-}
-
-// The rules are asked before the disk, so a refusal doesn't tell whether a forbidden paper exists.
-fn Gate.open_paper(self, helper: Helper, requested: Str) -> io.File {
-  path = PaperPath.parse(requested) else fail Refusal.not_plain
-  if not helper.may_read(path) { fail Refusal.not_allowed }
-  for _ in 0..max_opens {
-    paper = @open_file(path)
-    if file_details.metadata_of(paper).links > 1 { fail Refusal.hard_link }
-
-    // If its name here has gone meanwhile, the one link that was counted may be somewhere else.
-    if @has_kept_name(paper, path) { return paper }
-  }
-
-  fail @papers.error(path.text, :changed)
-}
-
-fn Gate.open_file(self, path: PaperPath) -> io.File {
-  @papers.open(path.text) catch e {
-    match e.reason {
-      :link => fail Refusal.link
-      :denied => fail Refusal.denied  // A link that's gone again by a second look is reported so.
-      :missing | :not_folder => fail Refusal.missing
-      :is_folder | :not_file => fail Refusal.not_a_file
-      else => fail e
-    }
-  }
-}
-
-// Whether the name that it was opened by has never been removed, even to be put back.
-fn Gate.has_kept_name(self, paper: io.File, path: PaperPath) -> Bool {
-  // Linux lowers the count of links just before it removes the name, and holds the folder's lock
-  // for both. Reading the folder waits for that lock. One that can't be read is still served from.
-  @papers.with_parent(path.text, (folder, _) => {
-    _ = FileInfo.read_names(folder.handle, true)
-  }) catch _ {}
-
-  match FileInfo.real_path_of(paper.handle) {
-    :ok(_) => true
-    :failed(:missing) => false
-    :failed(reason) => fail paper.error(reason)
-  }
 }
 
 fn Gate.open_marks(self, path: Str, saved: Fingerprint) -> io.File {

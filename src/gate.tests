@@ -493,7 +493,9 @@ test "whatever is done to a paper's name meanwhile, the essay checker gets only 
 
 test "a paper that's replaced each time that it's opened isn't sent" {
   gate = new_gate()
-  reply = with FileInfo = Meddler { changes: List.filled(10 * max_opens, Change.replace) } {
+  reply = with FileInfo = Meddler {
+    changes: List.filled(10 * paper_files.max_opens, Change.replace),
+  } {
     gate.ask(:essays, "get essays/ann.txt\n")
   }
 
