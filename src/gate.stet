@@ -5,12 +5,12 @@ import net
 import system
 import tasks
 import unix
-import xxh
 import ./audit { Outcome, Visit }
 import ./callers { Roster }
 import ./fingerprints { Fingerprint }
 import ./ledger
 import ./listing
+import ./marks_files
 import ./paper_files
 import ./paths { PaperPath }
 import ./progress { Pending }
@@ -91,7 +91,7 @@ pub fn Gate.answer(self, take connection: net.Conn) {
   }
 
   // Marks are sent only from the file that was opened, and are checked against those on offer.
-  claim before Gate.send_marks(_, _, sent, _, saved) {
+  claim before marks_files.hand_over(_, _, sent, _, saved) {
     any io.Folder.open(_, _) returned file { identical(file, sent) }
       and ledger.find_on_offer returned some(saved)
       and any Fingerprint.matches(expected, file) returned true {
@@ -99,10 +99,10 @@ pub fn Gate.answer(self, take connection: net.Conn) {
       }
   }
 
-  claim never uses Channel.send_contents except [Channel.send_file, Gate.send_marks]
+  claim never uses Channel.send_contents except [Channel.send_file, marks_files.hand_over]
 
   // There's no way to save marks that doesn't record their loss.
-  claim never uses io.Folder.save_with except [Gate.take_marks]
+  claim never uses io.Folder.save_with except [Gate.save_or_record_loss]
 
   // Only marks that have been saved are recorded, under their own sender and name.
   claim before ledger.record(sender, name, _, _) {
@@ -278,14 +278,14 @@ fn Gate.serve(self, edit channel: Channel, visit: Visit) {
     }
     ("get-marks", some(path)) => {
       saved = ledger.find_on_offer(helper, path) else fail Refusal.not_offered
-      file = @open_marks(path, saved)
+      file = marks_files.open(@marks, path, saved)
       @grant(channel, visit)
-      @send_marks(channel, file, path, saved)
+      marks_files.hand_over(@marks, channel, file, path, saved)
     }
     ("marks", some(name)) => {
       // A leading dot is for the temporary file of a save that's under way.
       if not paths.is_plain_name(name) or name.starts_with(".") { fail Refusal.marks_name }
-      @take_marks(edit channel, visit, helper, name)
+      @save_or_record_loss(edit channel, visit, helper, name)
       @confirm_saved(channel, visit)
     }
     else => fail Refusal.unknown_request
@@ -310,36 +310,8 @@ fn Gate.grant(self, channel: Channel, visit: Visit) {
   channel.send_line("ok")
 }
 
-fn Gate.open_marks(self, path: Str, saved: Fingerprint) -> io.File {
-  file = @marks.open(path) catch e {
-    match e.reason {
-      :link | :denied | :missing | :not_folder | :is_folder | :not_file => fail Refusal.touched
-      else => fail e
-    }
-  }
-
-  if not saved.matches(file) { fail Refusal.touched }
-  file
-}
-
-// Sends the closing line only if the bytes that were sent are those that were saved, and the file
-// is still in its place.
-fn Gate.send_marks(self, channel: Channel, file: io.File, path: Str, saved: Fingerprint) {
-  claim before Channel.send_contents(_, sent, _) { identical(sent, file) }
-  claim if succeeds { Channel.send_contents(checksum: saved.checksum) returned _ }
-
-  channel.send_contents(file, saved.checksum)
-  is_in_place = fingerprints.stamp_at(@marks, path) is some(stamp) and saved.allows(stamp)
-  if not is_in_place {
-    Net.shutdown(channel.connection)
-    fail @marks.error(path, :changed)
-  }
-
-  channel.send_line("end")
-}
-
 // Grants a save and makes it. How that ends is recorded before the helper's outcome can be settled.
-fn Gate.take_marks(self, edit channel: Channel, visit: Visit, helper: Helper, name: Str) {
+fn Gate.save_or_record_loss(self, edit channel: Channel, visit: Visit, helper: Helper, name: Str) {
   // The marks are saved or else recorded as lost, unless the conversation broke off.
   claim if succeeds { io.Folder.save_with returned _ }
   claim succeeds
@@ -355,40 +327,13 @@ fn Gate.take_marks(self, edit channel: Channel, visit: Visit, helper: Helper, na
   {
     // A sender that has gone may have sent its marks whole.
     @grant(channel, visit) catch Broken.hung_up {}
-    @save_marks(edit channel, helper, name, pending)
+    marks_files.receive(@marks, edit channel, helper, name, pending)
   } catch e {
     if e is not Broken(_) { pending.lose_marks(name) }
     fail e
   }
 
   pending.keep_marks(name)
-}
-
-// The marks go to a temporary file, which takes the name only when the whole body has come.
-fn Gate.save_marks(self, edit channel: Channel, helper: Helper, name: Str, pending: Pending) {
-  claim before io.Folder.save_with(durable: is_durable) { is_durable }
-
-  path = "{helper.name}/{name}"
-  connection = channel.connection.id()
-  var hash = xxh.Xxh64.new(), turn: ledger.Turn? = none
-  @marks.make_folders(helper.name)
-  @marks.save_with(path, add => {
-    claim if succeeds { Channel.receive_body returned _ }
-
-    _ = tasks.cancel_when(
-      () => channel.receive_body(piece => {
-        hash.add(piece)
-        add(piece)
-      }),
-      () => pending.release_if_stalled(connection),
-    )
-
-    turn = ledger.wait_for_turn(path)
-  })
-
-  stamp = fingerprints.stamp_at(@marks, path)
-  saved = Fingerprint { stamp, checksum: hash.digest() }
-  ledger.record(helper, name, saved, turn else panic("a save goes through only in its turn"))
 }
 
 // The marks are saved by now, so nothing that goes wrong here is reported as a failed request.
