@@ -124,11 +124,11 @@ pub fn Gate.answer(self, take connection: net.Conn) {
             identical(folder, @papers)
               and name == helper.name
               and patterns == helper.patterns()
-              and body == list_body(found)
+              and body == list_body(paths.texts_of(found))
           }
         } else {
           any ledger.paths_on_offer(reader) returned offered {
-            reader == helper and body == marks_list_body(offered)
+            reader == helper and body == list_body(offered)
           }
         }
     }
@@ -269,12 +269,12 @@ fn Gate.serve(self, edit channel: Channel, visit: Visit) {
     ("list", none) => {
       found = @list_papers(helper)
       @grant(channel, visit)
-      channel.send_body(list_body(found))
+      channel.send_body(list_body(paths.texts_of(found)))
     }
     ("list-marks", none) => {
       offered = ledger.paths_on_offer(helper)
       @grant(channel, visit)
-      channel.send_body(marks_list_body(offered))
+      channel.send_body(list_body(offered))
     }
     ("get-marks", some(path)) => {
       saved = ledger.find_on_offer(helper, path) else fail Refusal.not_offered
@@ -297,12 +297,10 @@ fn Gate.list_papers(self, helper: Helper) -> List<PaperPath> {
   listing.papers_matching(@papers, helper.patterns(), helper.name)
 }
 
-fn list_body(found: [PaperPath]) -> List<u8> {
-  system.raw_name_bytes(found.map(path => "{path.text}\n").join(""))
-}
-
-fn marks_list_body(offered: [Text]) -> List<u8> {
-  system.raw_name_bytes(offered.map(path => "{path}\n").join(""))
+fn list_body(listed: [Text]) -> List<u8> {
+  var body = ""
+  for path in listed { body.add("{path}\n") }
+  system.raw_name_bytes(body)
 }
 
 fn Gate.grant(self, channel: Channel, visit: Visit) {

@@ -26,6 +26,8 @@ pub fn PaperPath.parse(text: Str) -> PaperPath? {
   if names.all(name => is_plain_name(name)) { PaperPath { text, names } } else { none }
 }
 
+pub fn texts_of(found: [PaperPath]) -> List<Text> { found.map(path => path.text) }
+
 // One name in a pattern: key.txt is `exactly`, and ann-*.txt is `starred`.
 type NamePattern = exactly(Text) | starred(start: Text, end: Text)
 
