@@ -8,12 +8,12 @@ import ./callers { Caller }
 
 // A request is granted or refused, or fails. One that was granted may still fail afterward, and
 // marks get a second entry once they're saved.
-pub type Outcome = granted | refused | failed | saved
+pub type RequestOutcome = granted | refused | failed | saved
 
 // `helper` is left out for a stranger. JSON's escapes keep a request from forging a line.
 pub data Entry is Json {
   time: Moment,
-  outcome: Outcome,
+  outcome: RequestOutcome,
   helper: Text?,
   pid: Int?,
   request: Text,
@@ -24,7 +24,7 @@ pub data Entry is Json {
 pub data Visit { caller: Caller, request: Text }
 
 // Tasks line up here to write. Thousands that polled for the file's lock would starve its holder.
-pub shared port Turn = semaphore.Semaphore
+pub shared port LogLock = semaphore.Semaphore
 
 pub fn one_at_a_time() -> semaphore.Semaphore { semaphore.Semaphore.new(1) }
 
@@ -56,7 +56,7 @@ fn Lines.lost_count(self) -> Int { @lost }
 pub fn lost_entries() -> Int { Backlog.lost_count() }
 
 // Whether `line` is one entry, which says that this caller's request had this outcome and reason.
-spec fn says(line: [u8], visit: Visit, outcome: Outcome, reason: Str?) -> Bool {
+spec fn says(line: [u8], visit: Visit, outcome: RequestOutcome, reason: Str?) -> Bool {
   any json.encode<Entry>(entry) returned encoded {
     line == encoded.bytes + ['\n']
       and entry.helper == visit.caller.helper?.name
@@ -67,7 +67,7 @@ spec fn says(line: [u8], visit: Visit, outcome: Outcome, reason: Str?) -> Bool {
   }
 }
 
-fn line_for(visit: Visit, outcome: Outcome, reason: Str?) -> Text {
+fn line_for(visit: Visit, outcome: RequestOutcome, reason: Str?) -> Text {
   entry = Entry {
     time: Clock.now(),
     outcome,
@@ -102,18 +102,21 @@ pub fn record_grant(log: Path, visit: Visit) {
     identical(file, log) and says(line, visit, :granted, none)
   }
 
-  semaphore.with_permit(Turn, () => append(log, line_for(visit, :granted, none)))
+  semaphore.with_permit(LogLock, () => append(log, line_for(visit, :granted, none)))
 }
 
 // Records what has already happened, so a shutdown waits for it. When this returns, the entry is on
 // the disk, or else on standard error.
-pub fn record(log: Path, visit: Visit, outcome: Outcome, reason: Str? = none) {
+pub fn record(log: Path, visit: Visit, outcome: RequestOutcome, reason: Str? = none) {
   claim Backlog.add.calls.size == 1
   claim before Backlog.add(line) { says(line, visit, outcome, reason) }
   claim after Backlog.add(_) returned _ { write_backlog(log) called }
 
   Backlog.add(line_for(visit, outcome, reason))
-  tasks.uncanceled(forever, () => semaphore.with_permit(Turn, () => write_backlog(log))) catch _ {
+  tasks.uncanceled(
+    forever,
+    () => semaphore.with_permit(LogLock, () => write_backlog(log)),
+  ) catch _ {
     panic("a wait that can't be canceled ends with a turn")
   }
 }
@@ -139,7 +142,7 @@ fn write_backlog(log: Path) {
 }
 
 // Records what went wrong, and prints it too, since it's probably a mistake for the author to mend.
-pub fn report(log: Path, visit: Visit, outcome: Outcome, reason: Str) {
+pub fn report(log: Path, visit: Visit, outcome: RequestOutcome, reason: Str) {
   claim record(log, visit, outcome, reason) called
 
   who: Text = visit.caller.helper?.name else "a stranger"

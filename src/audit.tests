@@ -4,7 +4,7 @@ import system { FakeDisk, FakeLog }
 import ./callers { Roster }
 
 with Fs, Disk, FileInfo, FileControl = FakeDisk.new(),
-  Turn = one_at_a_time(),
+  LogLock = one_at_a_time(),
   Log = FakeLog.new(),
   fake_net.Network = fake_net.new_fake_network(fake_net.no_faults),
   Net = fake_net.FakeNet {},

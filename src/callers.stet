@@ -29,14 +29,17 @@ fn Enrollment.roster(self) -> Frozen<Roster> { @current }
 
 // A helper may call before it's on the roster. So a launch holds this until it is, and callers wait
 // for their turn.
-pub shared port Turn = semaphore.Semaphore
+pub shared port RosterLock = semaphore.Semaphore
 
 // The roster, with every helper that had started when this was called. This works in a canceled
 // task too.
 pub fn latest_roster() -> Frozen<Roster> {
   claim Enrolled.roster returned result
 
-  tasks.uncanceled(forever, () => semaphore.with_permit(Turn, () => Enrolled.roster())) catch _ {
+  tasks.uncanceled(
+    forever,
+    () => semaphore.with_permit(RosterLock, () => Enrolled.roster()),
+  ) catch _ {
     panic("a wait that can't be canceled ends with a turn")
   }
 }

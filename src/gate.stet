@@ -5,7 +5,7 @@ import net
 import system
 import tasks
 import unix
-import ./audit { Outcome, Visit }
+import ./audit { RequestOutcome, Visit }
 import ./callers { Roster }
 import ./fingerprints { Fingerprint }
 import ./ledger
@@ -31,7 +31,7 @@ spec fn is_this_visit(visit: Visit) -> Bool {
     and (read_request returned visit.request or read_request failed)
 }
 
-spec fn is_logged_as(outcome: Outcome, reason: Str) -> Bool {
+spec fn is_logged_as(outcome: RequestOutcome, reason: Str) -> Bool {
   audit.record(outcome: outcome, reason: reason) called
 }
 
@@ -251,7 +251,7 @@ fn Gate.refuse_unread(self, edit channel: Channel, broken: Broken) {
   @turn_down(channel, visit, :refused, broken.message)
 }
 
-fn Gate.turn_down(self, channel: Channel, visit: Visit, outcome: Outcome, reason: Str) {
+fn Gate.turn_down(self, channel: Channel, visit: Visit, outcome: RequestOutcome, reason: Str) {
   audit.report(@log, visit, outcome, reason)
 
   // The caller may have gone, and then there's nobody to tell.

@@ -50,8 +50,8 @@ fn disk() -> FakeDisk {
 with Fs, Disk, FileInfo, FileControl = disk(),
   Kernel = FakeKernel {},
   Enrolled = Enrollment(roster()),
-  callers.Turn = semaphore.Semaphore.new(1),
-  audit.Turn = audit.one_at_a_time(),
+  callers.RosterLock = semaphore.Semaphore.new(1),
+  audit.LogLock = audit.one_at_a_time(),
   Log = FakeLog.new(),
   fake_net.Network = fake_net.new_fake_network(fake_net.no_faults),
   Net = fake_net.FakeNet {},
@@ -156,7 +156,7 @@ test "a helper that calls while it's being launched isn't taken for a stranger" 
   with Enrolled = Enrollment(Roster { gatekeeper_pid: 10 }) {
     (reply, _) = tasks.all(
       () => ask(:scorer, "get key.txt\n"),
-      () => semaphore.with_permit(callers.Turn, () => {
+      () => semaphore.with_permit(callers.RosterLock, () => {
         _ = tasks.sleep(1s)
         Enrolled.add(Who.scorer.launched())
       }),
@@ -412,7 +412,7 @@ test "a helper that has ended is waited for until the marks that it sent whole a
       progress.finish_requests("scorer")
       expect io.read_text("marks/scorer/ann") == "newer"
     }),
-    () => semaphore.with_permit(audit.Turn, () => tasks.sleep(1h)),  // The log is slow.
+    () => semaphore.with_permit(audit.LogLock, () => tasks.sleep(1h)),  // The log is slow.
   )
 
   expect logged() == ["granted scorer marks ann", "saved scorer marks ann"]
@@ -643,7 +643,7 @@ test "marks that are touched after they're checked, and before they're all sent,
   slip = each(Slip.all)
   (reply, _) = tasks.all(
     () => ask(:total, "get-marks scorer/m\n"),
-    () => semaphore.with_permit(audit.Turn, () => {
+    () => semaphore.with_permit(audit.LogLock, () => {
       _ = tasks.sleep(1s)
       slip.make()
     }),

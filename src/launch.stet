@@ -6,7 +6,7 @@ import tasks
 import unix
 import ./callers { Enrolled, Launched }
 import ./ledger
-import ./progress { Outcome }
+import ./progress { HelperOutcome }
 import ./rules { Helper, HelperName }
 import ./shortfalls
 import ./terminal
@@ -121,7 +121,7 @@ pub fn finish_all(helpers: [Helper], running: [Running], settings: [exec.EnvVar]
   true
 }
 
-fn run_or_skip(helper: Helper, settings: [exec.EnvVar]) -> Outcome {
+fn run_or_skip(helper: Helper, settings: [exec.EnvVar]) -> HelperOutcome {
   claim start.calls.size <= 1
   claim before start(started, _) { started == helper and is_ready(helper) }
 
@@ -155,14 +155,14 @@ fn first_that_failed(helper: Helper) -> Text? {
 // Starts a helper while callers are being answered. Returns none if the run is ending.
 fn start_in_turn(helper: Helper, settings: [exec.EnvVar]) -> Running? {
   _ = tasks.sleep(time_to_notice_signal)
-  semaphore.with_permit(callers.Turn, () => {
+  semaphore.with_permit(callers.RosterLock, () => {
     if tasks.is_canceled() { none } else { start_or_give_up(helper, settings) }
   }) catch _ {
     none
   }
 }
 
-fn Running.finish(self) -> Outcome {
+fn Running.finish(self) -> HelperOutcome {
   claim if result is :succeeded {
     any exec.wait_for_end(child) returned :exited(0) { identical(child, @child) }
       and shortfalls.had_papers_hidden(@name) returned false

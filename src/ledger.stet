@@ -34,7 +34,7 @@ fn Book.offered(self, reader: Text, sender: Text) -> Marks {
 }
 
 // Records a save, and ends its turn.
-pub fn record(sender: Helper, name: Str, saved: Fingerprint, take _turn: Turn) {
+pub fn record(sender: Helper, name: Str, saved: Fingerprint, take _turn: SaveTurn) {
   Ledger.add(sender.name, name, saved)
 }
 
@@ -69,7 +69,7 @@ pub fn find_on_offer(reader: Helper, path: Str) -> Fingerprint? {
 
 // Saves of one path take turns from the end of their bodies until they're recorded. Otherwise the
 // last to be recorded might not be the one whose file stayed.
-pub unique type Turn { path: Text, id: Int } cleanup Turns.leave(path, id)
+pub unique type SaveTurn { path: Text, id: Int } cleanup Turns.leave(path, id)
 
 const turn_came = tasks.Notify.new()
 
@@ -98,8 +98,8 @@ fn Queues.leave(edit self, path: Str, id: Int) {
 fn Queues.is_first(self, path: Str, id: Int) -> Bool { @by_path.get(path)?.first() == id }
 
 // Fails if the task is canceled first.
-pub fn wait_for_turn(path: Str) -> Turn {
-  turn = Turn { path, id: Turns.join(path) }
+pub fn wait_for_turn(path: Str) -> SaveTurn {
+  turn = SaveTurn { path, id: Turns.join(path) }
   has_come = turn_came.derive(turn.id).wait_until(forever, () => Turns.is_first(path, turn.id))
   if has_come { return turn }
   fail tasks.cancel_reason() else panic("only a cancel ends a wait that has no time limit")

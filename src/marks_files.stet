@@ -22,7 +22,7 @@ pub fn receive(
 
   path = "{helper.name}/{name}"
   connection = channel.connection.id()
-  var hash = xxh.Xxh64.new(), turn: ledger.Turn? = none
+  var hash = xxh.Xxh64.new(), turn: ledger.SaveTurn? = none
   marks.make_folders(helper.name)
   marks.save_with(path, add => {
     claim if succeeds { Channel.receive_body returned _ }

@@ -10,7 +10,7 @@ const time_to_stall = 200ms
 const changed = tasks.Notify.new()
 const gave_up = tasks.Notify.new()
 
-pub type Outcome =
+pub type HelperOutcome =
   | succeeded
   | failed
   | skipped      // One that it names didn't succeed.
@@ -35,7 +35,7 @@ type Board {
   requests: Map<Text, Set<Int>> = Map(),
   last_request: Int = 0,
   ended: Set<Text> = Set(),
-  outcomes: Map<Text, Outcome> = Map(),
+  outcomes: Map<Text, HelperOutcome> = Map(),
   first_failure: error.Error? = none,
 }
 
@@ -61,7 +61,7 @@ fn Board.end(edit self, helper: Str) {
 
 fn Board.has_ended(self, helper: Str) -> Bool { @ended.has(helper) }
 
-fn Board.settle(edit self, helper: Str, outcome: Outcome) {
+fn Board.settle(edit self, helper: Str, outcome: HelperOutcome) {
   claim @outcomes.get(helper) == outcome
   claim every other: Text {
     other == helper or @outcomes.get(other) == (old @outcomes).get(other)
@@ -71,7 +71,7 @@ fn Board.settle(edit self, helper: Str, outcome: Outcome) {
   changed.derive_from_text(helper).wake_all()
 }
 
-fn Board.outcome_of(self, helper: Str) -> Outcome? { @outcomes.get(helper) }
+fn Board.outcome_of(self, helper: Str) -> HelperOutcome? { @outcomes.get(helper) }
 
 fn Board.give_up(edit self, take failure: error.Error) {
   if @first_failure is none { @first_failure = failure }
@@ -111,10 +111,10 @@ pub fn finish_requests(helper: Str) {
   wait_for(helper, () => not Progress.has_requests(helper))
 }
 
-pub fn settle(helper: Str, outcome: Outcome) { Progress.settle(helper, outcome) }
+pub fn settle(helper: Str, outcome: HelperOutcome) { Progress.settle(helper, outcome) }
 
 // Waits until that helper has ended, or been skipped or left out.
-pub fn wait_for_outcome(helper: Str) -> Outcome {
+pub fn wait_for_outcome(helper: Str) -> HelperOutcome {
   claim Progress.outcome_of(helper) returned some(result)
 
   wait_for(helper, () => Progress.outcome_of(helper) is not none)

@@ -133,8 +133,8 @@ pub fn run(rules_file: Path, papers_folder: Path, results_folder: Path, only: [T
   for helper in left_out { launch.leave_out(helper) }
 
   has_succeeded = with Enrolled = Enrollment(Roster { gatekeeper_pid: Process.pid() }),
-      callers.Turn = semaphore.Semaphore.new(1),
-      audit.Turn = audit.one_at_a_time() {
+      callers.RosterLock = semaphore.Semaphore.new(1),
+      audit.LogLock = audit.one_at_a_time() {
     launch_and_serve(chosen, papers, results_folder, places)
   }
 
