@@ -69,7 +69,8 @@ shared port Door = Crowd { enter, leave, inside, begin_wait, is_first_complaint 
 
 default Door = Crowd {}
 
-// `waited` is how long callers have been kept out since the queue was last empty.
+// `waited` is how long callers have been kept out since the queue was last empty, and `last_step`
+// is when one was last accepted or let in.
 type Crowd {
   count: Int = 0,
   waited: Duration = 0s,
@@ -77,9 +78,15 @@ type Crowd {
   has_complained: Bool = false,
 }
 
+// Linux doesn't say when the queue empties. But a caller that was already in it is accepted just
+// after the one before is let in, so a longer gap than that means that nobody was waiting.
+fn Crowd.has_queue_emptied(self, now: MonotonicTime) -> Bool {
+  @last_step is some(last) and now - last > time_to_accept
+}
+
 // Returns how long the caller that has just been accepted may have waited already.
 fn Crowd.begin_wait(edit self, now: MonotonicTime) -> Duration {
-  if @last_step is some(last) and now - last > time_to_accept { @waited = 0s }
+  if @has_queue_emptied(now) { @waited = 0s }
   @last_step = now
   @waited
 }
