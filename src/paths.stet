@@ -78,17 +78,8 @@ fn parse_name(name: Str) -> NamePattern {
 }
 
 pub fn Pattern.matches(self, path: PaperPath) -> Bool {
-  // A name that's written out admits no other, so essays/ never gives essays-key/ or answers/.
-  claim if result {
-    every at in 0..@names.size {
-      at < path.names.size and (if @names[at] is :exactly(name) { path.names[at] == name })
-    }
-  }
-
-  // A star doesn't reach into a subfolder.
-  claim if result and not @is_folder { path.names.size == @names.size }
-
-  // It gives all the paths that are deep enough and fit it name by name, and no others.
+  // It gives all the paths that are deep enough and fit it name by name, and no others. So essays/
+  // never gives essays-key/ or answers/, and a star doesn't reach into a subfolder.
   claim result
     == ((if @is_folder { path.names.size > @names.size } else { path.names.size == @names.size })
       and every at in 0..@names.size { @names[at].gives(path.names[at]) })
