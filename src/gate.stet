@@ -44,14 +44,49 @@ spec fn is_one_step_down(name: [u8]) -> Bool {
   name.size > 0 and name[0] != '.' and not name.has('/')
 }
 
-spec fn is_paper_for(helper: Helper, opened: Str) -> Bool {
-  any PaperPath.parse(_) returned some(path) { path.text == opened and helper.may_read(path) }
+// Whether this is a plain path, which the rules give to the helper that the caller was traced to.
+spec fn is_callers_paper(opened: Str) -> Bool {
+  any Roster.identify(_, _) returned caller {
+    caller.helper is some(helper)
+      and any PaperPath.parse(_) returned some(path) {
+        path.text == opened and helper.may_read(path)
+      }
+  }
 }
 
-// Whether these marks are on offer to this helper, from one that its own `after` line names.
-spec fn is_marks_for(helper: Helper, opened: Str) -> Bool {
-  ledger.find_on_offer(helper, opened) returned some(_)
-    and any line in helper.afters { opened.cut('/').0 == line.name }
+spec fn is_list_of_callers_papers(body: [u8], papers: io.Folder) -> Bool {
+  any Roster.identify(_, _) returned caller {
+    caller.helper is some(helper)
+      and any listing.papers_matching(folder, patterns, name) returned found {
+        identical(folder, papers)
+          and name == helper.name
+          and patterns == helper.patterns()
+          and body == list_body(paths.texts_of(found))
+      }
+  }
+}
+
+spec fn is_callers_own_marks(path: Str, name: Str) -> Bool {
+  any Roster.identify(_, _) returned caller {
+    caller.helper is some(helper) and is_file_of(path, helper.name, name)
+  }
+}
+
+// Whether these marks are on offer to the caller, from a helper that its own `after` line names.
+spec fn is_offered_to_caller(opened: Str) -> Bool {
+  any Roster.identify(_, _) returned caller {
+    caller.helper is some(helper)
+      and ledger.find_on_offer(helper, opened) returned some(_)
+      and any line in helper.afters { opened.cut('/').0 == line.name }
+  }
+}
+
+spec fn is_list_of_callers_offer(body: [u8]) -> Bool {
+  any Roster.identify(_, _) returned caller {
+    caller.helper is some(helper) and any ledger.paths_on_offer(reader) returned offered {
+      reader == helper and body == list_body(offered)
+    }
+  }
 }
 
 // No file is one of two helpers' marks.
@@ -60,23 +95,25 @@ pub proof fn marks_are_apart(path: [u8], mine: [u8], name: [u8], yours: [u8], ot
   claim mine == yours
 }
 
+// Answers the one request on this connection. The claims are grouped by the rule that they guard,
+// under the names that README.md uses.
 pub fn Gate.answer(self, take connection: net.Conn) {
-  // Only the file that was asked for is opened, and only if the rules give it to the helper that
-  // the caller was traced to.
+  // --- Callers ---
+
+  // The caller on this connection is traced once, by the latest roster.
+  claim Roster.identify.calls.size == 1
+  claim before Roster.identify(roster, caller) {
+    any callers.latest_roster() returned latest { roster == latest.value }
+      and identical(caller, connection)
+  }
+
+  // --- Papers ---
+
+  // Only the paper that was asked for is opened, and only if the rules give it to the caller.
   claim before io.Folder.open(folder, opened) {
-    any read_request(_) returned request {
-      any Roster.identify(_, _) returned caller {
-        caller.helper is some(helper) and match request.cut(' ') {
-          ("get", some(asked)) => {
-            identical(folder, @papers) and opened == asked and is_paper_for(helper, opened)
-          }
-          ("get-marks", some(asked)) => {
-            identical(folder, @marks) and opened == asked and is_marks_for(helper, opened)
-          }
-          ("marks", some(name)) =>
-            identical(folder, @marks) and is_file_of(opened, helper.name, name)
-          else => false
-        }
+    every read_request(_) returned request {
+      if request.cut(' ') is ("get", some(asked)) {
+        identical(folder, @papers) and opened == asked and is_callers_paper(opened)
       }
     }
   }
@@ -90,49 +127,19 @@ pub fn Gate.answer(self, take connection: net.Conn) {
       and any FileInfo.real_path_of(named) returned :ok(_) { identical(named, sent.handle) }
   }
 
-  // Marks are sent only from the file that was opened, and are checked against those on offer.
-  claim before marks_files.hand_over(_, _, sent, _, saved) {
-    any io.Folder.open(_, _) returned file { identical(file, sent) }
-      and ledger.find_on_offer returned some(saved)
-      and any Fingerprint.matches(expected, file) returned true {
-        expected == saved and identical(file, sent)
-      }
-  }
-
-  claim never uses Channel.send_contents except [Channel.send_file, marks_files.hand_over]
-
-  // There's no way to save marks that doesn't record their loss.
-  claim never uses io.Folder.save_with except [Gate.save_or_record_loss]
-
-  // Only marks that have been saved are recorded, under their own sender and name.
-  claim before ledger.record(sender, name, _, _) {
-    any io.Folder.save_with(_, saved) returned _ { is_file_of(saved, sender.name, name) }
-  }
-
   // Its name is looked for after its links are counted, so the name that was counted is that one.
   claim before FileInfo.real_path_of(named) {
     any file_details.metadata_of<io.File>(file) returned _ { identical(file.handle, named) }
   }
 
-  // A list has just what the caller's own `read` lines find in the papers folder, or else just the
-  // marks that the caller is offered, whichever was asked for.
+  // --- Lists ---
+
+  // A list has just what the caller's own `read` lines find in the papers folder.
   claim before Channel.send_body(_, body) {
-    any Roster.identify(_, _) returned caller {
-      caller.helper is some(helper)
-        and if read_request returned "list" {
-          any listing.papers_matching(folder, patterns, name) returned found {
-            identical(folder, @papers)
-              and name == helper.name
-              and patterns == helper.patterns()
-              and body == list_body(paths.texts_of(found))
-          }
-        } else {
-          any ledger.paths_on_offer(reader) returned offered {
-            reader == helper and body == list_body(offered)
-          }
-        }
-    }
+    if read_request returned "list" { is_list_of_callers_papers(body, @papers) }
   }
+
+  // --- Saving marks ---
 
   // Marks go only to the name that was asked for, directly in the caller's own folder of marks.
   claim before io.Folder.save_with(folder, saved) {
@@ -143,6 +150,50 @@ pub fn Gate.answer(self, take connection: net.Conn) {
     }
   }
 
+  // A save opens no file but that one.
+  claim before io.Folder.open(folder, opened) {
+    every read_request(_) returned request {
+      if request.cut(' ') is ("marks", some(name)) {
+        identical(folder, @marks) and is_callers_own_marks(opened, name)
+      }
+    }
+  }
+
+  // There's no way to save marks that doesn't record their loss.
+  claim never uses io.Folder.save_with except [Gate.save_or_record_loss]
+
+  // Only marks that have been saved are recorded, under their own sender and name.
+  claim before ledger.record(sender, name, _, _) {
+    any io.Folder.save_with(_, saved) returned _ { is_file_of(saved, sender.name, name) }
+  }
+
+  // --- Reading marks ---
+
+  // Only the marks that were asked for are opened, and only if they're on offer to the caller.
+  claim before io.Folder.open(folder, opened) {
+    every read_request(_) returned request {
+      if request.cut(' ') is ("get-marks", some(asked)) {
+        identical(folder, @marks) and opened == asked and is_offered_to_caller(opened)
+      }
+    }
+  }
+
+  // Marks are sent only from the file that was opened, and are checked against those on offer.
+  claim before marks_files.hand_over(_, _, sent, _, saved) {
+    any io.Folder.open(_, _) returned file { identical(file, sent) }
+      and ledger.find_on_offer returned some(saved)
+      and any Fingerprint.matches(expected, file) returned true {
+        expected == saved and identical(file, sent)
+      }
+  }
+
+  // The only other list has just the marks that the caller is offered.
+  claim before Channel.send_body(_, body) {
+    read_request returned "list" or is_list_of_callers_offer(body)
+  }
+
+  // --- The log ---
+
   // Nothing is handed over or saved until its grant is in the log, and no request goes unrecorded.
   claim before Channel.send_contents { audit.record_grant returned _ }
   claim before Channel.send_body(_, _) { audit.record_grant returned _ }
@@ -150,12 +201,6 @@ pub fn Gate.answer(self, take connection: net.Conn) {
   claim audit.record_grant returned _ or audit.record called
 
   // Each entry is for this caller and this request, and goes to this gate's log.
-  claim Roster.identify.calls.size == 1
-  claim before Roster.identify(roster, caller) {
-    any callers.latest_roster() returned latest { roster == latest.value }
-      and identical(caller, connection)
-  }
-
   claim before audit.record_grant(log, visit) { identical(log, @log) and is_this_visit(visit) }
   claim before audit.record(log, visit) { identical(log, @log) and is_this_visit(visit) }
 
@@ -189,6 +234,18 @@ pub fn Gate.answer(self, take connection: net.Conn) {
         and Gate.serve never failed
         and io.Folder.save_with never returned _)
   }
+
+  // --- No way around those rules ---
+
+  // Only the three requests above open a file.
+  claim before io.Folder.open(_, _) {
+    any read_request(_) returned request {
+      request.cut(' ') is ("get" | "marks" | "get-marks", some(_))
+    }
+  }
+
+  // A file is sent only as a paper or as marks.
+  claim never uses Channel.send_contents except [Channel.send_file, marks_files.hand_over]
 
   // There's no other way to a file.
   claim never uses files except [
