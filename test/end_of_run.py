@@ -12,8 +12,7 @@ from support import *
 
 _, MOST_FILES = resource.getrlimit(resource.RLIMIT_NOFILE)
 resource.setrlimit(resource.RLIMIT_NOFILE, (MOST_FILES, MOST_FILES))
-with open("/proc/sys/net/core/somaxconn") as setting:
-    CROWD = min(3000, MOST_FILES - 100, int(setting.read()))
+CROWD = min(3000, MOST_FILES - 100, int(read("/proc/sys/net/core/somaxconn")))
 
 # Every other caller says nothing.
 REQUESTS = [f"get essays/{n}" if n % 2 else "" for n in range(CROWD)]
@@ -64,7 +63,7 @@ def main():
     check_log()
 
     # With few files, the gatekeeper takes only some callers, and the rest wait to be accepted.
-    for prepare in [None, limit_files(256)]:
+    for prepare in [None, limit_files(FEW_FILES)]:
         for is_signaled in [False, True]:
             end_with_a_crowd(prepare, is_signaled)
             check_log()

@@ -24,8 +24,8 @@ def scorer():
 
 def main():
     write("papers/key.txt", "the key")
-    assert start_gatekeeper({scorer: "key.txt"}, preexec_fn=limit_files(256)).wait() == 0
-    assert all(wait_for_file(f"results/marks/scorer/{n}") == "ann 71" for n in range(SENDERS))
+    assert start_gatekeeper({scorer: "key.txt"}, preexec_fn=limit_files(FEW_FILES)).wait() == 0
+    assert all(read(f"results/marks/scorer/{n}") == "ann 71" for n in range(SENDERS))
     outcomes = collections.Counter(entry["outcome"] for entry in log_entries())
     assert outcomes == {"granted": SENDERS, "saved": SENDERS}, outcomes
 

@@ -25,7 +25,7 @@ def main():
         while gatekeeper.poll() is None:
             os.link("papers/key.txt", "papers/essays/ann.txt")
             os.unlink("papers/essays/ann.txt")
-        assert gatekeeper.returncode == 0, wait_for_file("errors")[-1000:]
+        assert gatekeeper.returncode == 0, read("errors")[-1000:]
     finally:
         gatekeeper.kill()
 

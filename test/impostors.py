@@ -51,7 +51,7 @@ def main():
         gatekeeper.terminate()
 
     assert gatekeeper.wait() == -signal.SIGTERM
-    assert not os.path.exists(f"/proc/{wait_for_file('scorer.pid')}")
+    assert not os.path.exists(f"/proc/{read('scorer.pid')}")
     assert sorted((entry["outcome"], entry.get("helper", "")) for entry in log_entries()) == [
         ("granted", "scorer"),
         ("refused", ""),

@@ -34,7 +34,7 @@ def total():
     names = sorted(NAMES + ["contested", "large"])
     assert ask("list-marks") == granted("".join(f"scorer/{name}\n" for name in names))
     assert all(ask(f"get-marks scorer/{name}") == granted(name) for name in NAMES)
-    contested = wait_for_file("results/marks/scorer/contested")
+    contested = read("results/marks/scorer/contested")
     assert ask("get-marks scorer/contested") == granted(contested)
 
     command = [os.environ["GATEKEEPER"], "get-marks", "scorer/large"]
@@ -60,7 +60,7 @@ def relay(waits, **options):
     gatekeeper = start_rules(rules, stdout=subprocess.PIPE, **options)
     started = sorted(map(int, gatekeeper.communicate()[0].split()))
     assert gatekeeper.returncode == 0 and started == list(range(1, len(waits) + 1))
-    assert wait_for_file(f"results/marks/h{len(waits)}/m") == "7\n"
+    assert read(f"results/marks/h{len(waits)}/m") == "7\n"
 
 
 def main():
@@ -71,7 +71,7 @@ def main():
 
     relay(range(100))
     relay([0] * 200)
-    relay([0] * 29, preexec_fn=limit_files(32 + 3 * 30 + 8 * 29))
+    relay([0] * 29, preexec_fn=limit_files(files_needed(30, at_once=29)))
 
 
 play_part(globals())

@@ -6,7 +6,6 @@ The run has to fail just when the check would then stop the next one, and its he
 import concurrent.futures
 import itertools
 import os
-import subprocess
 import sys
 import tempfile
 
@@ -38,17 +37,15 @@ def try_case(case):
     top = tempfile.mkdtemp(dir=".")
     for paper in ["papers/s/ann/q1", "papers/s/ann/old/q1", "elsewhere/q1"]:
         write(f"{top}/{paper}", "")
-    write(f"{top}/rules", HELPERS + "".join(f"read {pattern}\n" for pattern in patterns))
+    rules = HELPERS + "".join(f"read {pattern}\n" for pattern in patterns)
 
-    def run(change):
-        write(f"{top}/change", f"PLACE=papers/{place}\n{change}\n")
-        arguments = "run --rules rules --papers papers --results results".split()
-        return subprocess.run([os.environ["PROGRAM"], *arguments], cwd=top, capture_output=True)
-
-    during = run(obstacle)
+    write(f"{top}/change", f"PLACE=papers/{place}\n{obstacle}\n")
+    during = run_rules(rules, cwd=top)
     assert during.stdout.count(b"s/ann/q1\n") == 4, (case, during)
     assert os.path.exists(f"{top}/results/marks/checker/m"), (case, during)
-    codes = (during.returncode, run("").returncode)
+
+    write(f"{top}/change", "")
+    codes = (during.returncode, run_rules(rules, cwd=top).returncode)
     assert codes in [(0, 0), (1, 2)], (case, codes)
     return codes == (1, 2)
 

@@ -12,13 +12,6 @@ from support import *
 LARGE = b"ann 7\n" * 10_000_000
 
 
-def begin_marks(name):
-    connection = connect()
-    connection.sendall(f"marks {name}\n".encode())
-    assert connection.recv(3) == b"ok\n"
-    return connection
-
-
 def hasty():
     """Waits for no save's last reply."""
     connections = [begin_marks(name) for name in ["cut", "large", *range(50)]]

@@ -1,7 +1,6 @@
 #!/usr/bin/env python3
 """The check on a real disk with thousands of candidates, some of whom are hidden."""
 import os
-import subprocess
 import sys
 
 sys.dont_write_bytecode = True
@@ -29,33 +28,24 @@ def obey_modes():
         prctl(PR_CAPBSET_DROP, CAP_DAC_READ_SEARCH)
 
 
-def run(results):
-    arguments = f"run --rules rules --papers papers --results {results}".split()
-    return subprocess.run(
-        [os.environ["PROGRAM"], *arguments], preexec_fn=obey_modes, capture_output=True, text=True
-    )
-
-
 def main():
-    write("rules", RULES)
     for folder in CANDIDATES:
         write(f"papers/{folder}/q1.txt", "")
-    ended = run("results")
+    ended = run_rules(RULES, preexec_fn=obey_modes, text=True)
     assert ended.returncode == 0, ended.stderr
     assert ended.stdout.splitlines() == [f"{folder}/q1.txt" for folder in CANDIDATES]
 
     # A folder that's shut during the run fails it, though the helper ignores its list's failure.
-    write("rules", RULES.replace('"$GATEKEEPER" list', SHUT_AND_LIST) + WAITING)
-    ended = run("results")
+    rules = RULES.replace('"$GATEKEEPER" list', SHUT_AND_LIST) + WAITING
+    ended = run_rules(rules, preexec_fn=obey_modes, text=True)
     os.chmod("papers/scripts/0000", 0o700)
     assert (ended.returncode, ended.stdout) == (1, "3\n"), ended
     assert "total was skipped, since checker didn't succeed" in ended.stderr, ended.stderr
 
-    write("rules", RULES)
     for link in LINKS:
         os.symlink("0001", f"papers/{link}")
     os.chmod("papers/scripts/0000", 0o100)
-    ended = run("new-results")
+    ended = run_rules(RULES, "new-results", preexec_fn=obey_modes, text=True)
     os.chmod("papers/scripts/0000", 0o700)
     assert (ended.returncode, ended.stdout) == (2, "") and not os.path.exists("new-results")
     problems = ["scripts/0000 can't be listed for checker: access is denied."]

@@ -56,7 +56,7 @@ def send_marks_while(change):
         gatekeeper.shutdown(socket.SHUT_WR)
         assert gatekeeper.recv(99).startswith(b"failed ")
     os.remove("between")
-    assert client.wait() == 3 and wait_for_file("results/marks/scorer/m") == "ann 7"
+    assert client.wait() == 3 and read("results/marks/scorer/m") == "ann 7"
 
 
 def scorer():

@@ -5,7 +5,6 @@ import errno
 import os
 import platform
 import struct
-import subprocess
 import sys
 
 sys.dont_write_bytecode = True
@@ -43,11 +42,8 @@ def main():
         return write(os.environ["SKIP_FILE"], "this processor's system calls aren't listed here")
 
     write("papers/key.txt", "the key")
-    gatekeeper = start_gatekeeper(
-        {scorer: "key.txt"}, preexec_fn=hide_peer_pidfd, stderr=subprocess.PIPE
-    )
-    _, errors = gatekeeper.communicate()
-    assert gatekeeper.returncode == 2 and b"needs Linux 6.5" in errors, errors
+    ended = run_rules(f"{play(scorer)}read key.txt\n", preexec_fn=hide_peer_pidfd)
+    assert ended.returncode == 2 and b"needs Linux 6.5" in ended.stderr, ended.stderr
     assert not os.path.exists("started") and not os.path.exists("results")
 
 

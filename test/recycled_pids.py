@@ -12,9 +12,7 @@ import time
 sys.dont_write_bytecode = True
 from support import *
 
-
-with open("/proc/sys/kernel/pid_max") as setting:
-    PID_MAX = int(setting.read())
+PID_MAX = int(read("/proc/sys/kernel/pid_max"))
 
 
 def ask_for_pid(wanted, work):
@@ -112,7 +110,7 @@ def main():
         # A stranger gets the pid of a helper that has ended.
         early_pid = int(wait_for_file("early.pid"))
         fork_with_pid(early_pid, lambda: write("reply", ask("get key.txt").decode()))
-        assert wait_for_file("reply").encode() == STRANGER
+        assert read("reply").encode() == STRANGER
 
         # The scorer's child gets the pid that a stranger's connection was made with.
         connection, stranger_pid = connect_by_a_child()

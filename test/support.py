@@ -12,6 +12,14 @@ import time
 STRANGER = b"refused the caller wasn't traced to a helper\n"
 NOT_ALLOWED = b"refused the rules don't give this helper that paper\n"
 
+# A limit on open files that leaves one helper room for only some dozens of requests.
+FEW_FILES = 256
+
+
+def read(path):
+    with open(path) as file:
+        return file.read()
+
 
 def write(path, text):
     os.makedirs(os.path.dirname(path) or ".", exist_ok=True)
@@ -28,9 +36,9 @@ def wait_until(is_true):
 
 
 def wait_for_file(path):
+    """Waits for another process to write it, and returns its text."""
     wait_until(lambda: os.path.exists(path))
-    with open(path) as file:
-        return file.read()
+    return read(path)
 
 
 def connect():
@@ -45,13 +53,20 @@ def ask(request, connection=None):
         return opened.makefile("rb").read()
 
 
+def begin_marks(name):
+    """Returns a connection on which a save has been granted, and is waiting for its body."""
+    connection = connect()
+    connection.sendall(f"marks {name}\n".encode())
+    assert connection.recv(3) == b"ok\n"
+    return connection
+
+
 def granted(text):
     return f"ok\n{len(text)}\n{text}end\n".encode()
 
 
 def log_entries():
-    with open("results/access.log") as log:
-        return [json.loads(line) for line in log]
+    return [json.loads(line) for line in read("results/access.log").splitlines()]
 
 
 def command_for(function):
@@ -63,16 +78,31 @@ def play(helper):
     return f"helper {helper.__name__}\nrun exec {command_for(helper)}\n"
 
 
+def run_command(results="results"):
+    return [os.environ["PROGRAM"], *f"run --rules rules --papers papers --results {results}".split()]
+
+
 def start_rules(rules, **options):
     write("rules", rules)
-    arguments = "run --rules rules --papers papers --results results".split()
-    return subprocess.Popen([os.environ["PROGRAM"], *arguments], **options)
+    return subprocess.Popen(run_command(), **options)
+
+
+def run_rules(rules, results="results", cwd=".", **options):
+    """Waits for the run to end, and returns its `returncode`, `stdout` and `stderr`."""
+    write(f"{cwd}/rules", rules)
+    return subprocess.run(run_command(results), cwd=cwd, capture_output=True, **options)
 
 
 def start_gatekeeper(helpers, **options):
     """`helpers` maps each function that plays a helper to the pattern that it may read."""
     rules = "".join(f"{play(helper)}read {pattern}\n" for helper, pattern in helpers.items())
     return start_rules(rules, **options)
+
+
+def files_needed(helpers, at_once=None, is_in_terminal=False):
+    """The lowest limit on open files, as README.md gives it. By default, all run at once."""
+    own_files, per_helper, per_running_helper = 32, 5 if is_in_terminal else 3, 8
+    return own_files + per_helper * helpers + per_running_helper * (at_once or helpers)
 
 
 def limit_files(count):

@@ -4,6 +4,7 @@ import itertools
 import os
 import pty
 import select
+import shlex
 import shutil
 import signal
 import sys
@@ -14,7 +15,7 @@ import tty
 sys.dont_write_bytecode = True
 from support import *
 
-RUN = '"$PROGRAM" run --rules rules --papers papers --results results'
+RUN = shlex.join(run_command())
 
 
 class Terminal:
@@ -32,7 +33,7 @@ class Terminal:
         """Returns False once the terminal has closed."""
         if not select.select([self.master], [], [], 30)[0]:
             os.kill(self.pid, signal.SIGKILL)
-            raise AssertionError(f"the run hung on {wait_for_file('rules')!r}: {self.shown}")
+            raise AssertionError(f"the run hung on {read('rules')!r}: {self.shown}")
         try:
             self.shown += os.read(self.master, 65536)
             return True
@@ -74,8 +75,8 @@ def check_every_way():
         terminal = Terminal(command, f"{out} {errors}")
         os.write(terminal.master, b"typed\n")
         assert terminal.finish() == 0, terminal.shown
-        in_out = wait_for_file("out").encode() if out else terminal.shown
-        in_errors = wait_for_file("errors").encode() if errors else terminal.shown
+        in_out = read("out").encode() if out else terminal.shown
+        in_errors = read("errors").encode() if errors else terminal.shown
         in_prompts = in_errors if out else terminal.shown
         counts = in_out.count(b"<1>"), in_errors.count(b"<2>"), in_prompts.count(b"<3>")
         assert counts == (6, 6, 6), (out, errors, counts)
@@ -141,14 +142,14 @@ def check_leftovers():
     said = [line for line in terminal.shown.splitlines() if not line.startswith(b"Exec: ")]
     assert said == [b"gatekeeper: a failed with exit code 3"], terminal.shown
     assert os.path.exists("results/marks/a/n")
-    assert not os.path.exists(f"/proc/{wait_for_file('pid').strip()}")
+    assert not os.path.exists(f"/proc/{read('pid').strip()}")
 
 
 def check_fewest_files():
     """Forty helpers each have two saves open at once."""
     command = f"exec {command_for(two_saves)}\n"
     command += "".join(f"helper h{n}\nrun {command}" for n in range(39))
-    enough = 32 + (5 + 8) * 40
+    enough = files_needed(40, is_in_terminal=True)
     terminal = Terminal(command, setup=f"ulimit -n {enough - 1};")
     assert terminal.finish() == 2 and b"ulimit -Hn to %d " % enough in terminal.shown
     os.mkdir("arrived")
@@ -157,10 +158,7 @@ def check_fewest_files():
 
 
 def two_saves():
-    connections = [connect(), connect()]
-    for name, connection in enumerate(connections):
-        connection.sendall(b"marks %d\n" % name)
-        assert connection.recv(3) == b"ok\n"
+    connections = [begin_marks(name) for name in range(2)]
     os.mkdir(f"arrived/{os.getpid()}")
     wait_until(lambda: len(os.listdir("arrived")) == 40)
     assert [ask("1\n7end", connection) for connection in connections] == [b"ok\n"] * 2
@@ -171,7 +169,7 @@ def main():
     write("m", "ann 7\n")
     terminal = Terminal('echo marking; read -r word < /dev/tty; "$GATEKEEPER" marks m m')
     assert (terminal.finish(), terminal.shown) == (0, b"marking\r\n"), terminal.shown
-    assert wait_for_file("results/marks/a/m") == "ann 7\n"
+    assert read("results/marks/a/m") == "ann 7\n"
 
     check_every_way()
     check_real_programs()

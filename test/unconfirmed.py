@@ -39,11 +39,8 @@ def scorer():
 
 def main():
     write("papers/key.txt", "the key")
-    gatekeeper = start_gatekeeper(
-        {scorer: "key.txt"}, preexec_fn=give_up_ptrace, stderr=subprocess.PIPE
-    )
-    _, errors = gatekeeper.communicate()
-    assert gatekeeper.returncode == 0 and errors.count(b"non-dumpable") == 1, errors
+    ended = run_rules(f"{play(scorer)}read key.txt\n", preexec_fn=give_up_ptrace)
+    assert ended.returncode == 0 and ended.stderr.count(b"non-dumpable") == 1, ended.stderr
     outcomes = [entry["outcome"] for entry in log_entries()]
     assert outcomes == ["granted", "refused", "refused", "granted"]
 
