@@ -1,6 +1,6 @@
 #!/bin/sh
 # The log is emptied and removed while helpers are busy, and every request is still served.
-set -eu
+. "$(dirname "$0")/support.sh"
 
 mkdir papers
 echo 'It was a dark night.' > papers/ann.txt
@@ -27,5 +27,5 @@ helper last
 END
 printf '  after %s\n' h1 h2 h3 h4 cleaner >> rules
 
-"$PROGRAM" run --rules rules --papers papers --results results > output
-printf 'It was a dark night.\n1\n' | diff - output
+expect_run 0
+expect_output 'It was a dark night.' 1

@@ -1,6 +1,6 @@
 #!/bin/sh
 # Real helpers send marks, some at the same time, and one is killed as it sends.
-set -eu
+. "$(dirname "$0")/support.sh"
 
 mkdir papers
 echo 'ann 71' > first
@@ -35,10 +35,7 @@ gatekeeper.sendall(b"9000000\n" + b"x" * 5000000)
 os.kill(os.getpid(), signal.SIGKILL)
 END
 
-code=0
-"$PROGRAM" run --rules rules --papers papers --results results 2> errors || code=$?
-cat errors
-test $code = 1
+expect_run 1
 grep -q 'doomed was killed by signal 9' errors
 if grep -q 'scorer' errors; then exit 1; fi
 

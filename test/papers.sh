@@ -1,6 +1,6 @@
 #!/bin/sh
 # Real helpers fetch papers with the client, and each gets only its own.
-set -eu
+. "$(dirname "$0")/support.sh"
 
 mkdir -p papers/essays papers/answers
 echo 'an essay' > papers/essays/ann.txt
@@ -53,7 +53,8 @@ test $code = 2
 END
 
 umask 0
-ODD_NAME=$odd_name "$PROGRAM" run --rules rules --papers papers --results results
+export ODD_NAME="$odd_name"
+expect_run 0
 test "$(grep -c '"outcome":"granted","helper":"essay-checker"' results/access.log)" = 5
 test "$(grep -c '"outcome":"granted","helper":"scorer"' results/access.log)" = 1
 test "$(grep -c '"outcome":"refused","helper":"essay-checker"' results/access.log)" = 7

@@ -1,6 +1,6 @@
 #!/bin/sh
 # Real helpers wait for others and read their marks.
-set -eu
+. "$(dirname "$0")/support.sh"
 
 mkdir -p papers/essays papers/answers papers/scripts/ann late/bob
 echo 'It was a dark night.' > papers/essays/ann.txt
@@ -8,28 +8,12 @@ echo 'b d a' > papers/answers/key.txt
 echo first > papers/scripts/ann/q1.txt
 echo late > late/bob/q1.txt
 
-cat > save.sh <<'END'
-# save.sh NAME WORDS
-set -e
-echo "$2" > "saving.$$"
-"$GATEKEEPER" marks "$1" "saving.$$"
-END
+cp "$test_folder/save.sh" .
 
 cat > ask.sh <<'END'
 # Prints the marks at each path, or else the exit code.
 for path in "$@"; do "$GATEKEEPER" get-marks "$path" || echo "$path $?"; done
 END
-
-# expect CODE LINE... runs the rules on standard input, and compares the exit code and the output.
-expect() {
-  cat > rules
-  code=0
-  "$PROGRAM" run --rules rules --papers papers --results results > output 2> errors || code=$?
-  cat errors
-  test $code = "$1"
-  shift
-  printf '%s\n' "$@" | diff - output
-}
 
 cat > total.sh <<'END'
 set -e
@@ -43,7 +27,7 @@ sh save.sh total.txt "$who $((a + b))"
 cat results/marks/total/total.txt
 END
 
-expect 0 essays/words.txt quiz/Notes.txt quiz/score.txt 'ann 12' <<'END'
+cat > rules <<'END'
 helper total
   run sh total.sh
   after quiz
@@ -56,9 +40,11 @@ helper quiz
   run sh save.sh score.txt 'ann 7' && sh save.sh Notes.txt 'all present'
   read answers/key.txt
 END
+expect_run 0
+expect_output essays/words.txt quiz/Notes.txt quiz/score.txt 'ann 12'
 
 # An earlier run's marks stay, but aren't on offer.
-expect 0 essays/new.txt 'ann 2' 'essays/words.txt 1' 'quiz/score.txt 1' 'ann 5' <<'END'
+cat > rules <<'END'
 helper essays
   run sh save.sh new.txt 'ann 1' && sh save.sh new.txt 'ann 2'
 helper quiz
@@ -68,10 +54,12 @@ helper total
   after essays
   after quiz
 END
+expect_run 0
+expect_output essays/new.txt 'ann 2' 'essays/words.txt 1' 'quiz/score.txt 1' 'ann 5'
 grep -q refused errors
 
 # A helper that's skipped keeps its old marks, and the others carry on.
-expect 1 moderator slow 'ann 12' <<'END'
+cat > rules <<'END'
 helper report
   run echo report
   after total
@@ -89,6 +77,8 @@ helper moderator
 helper slow
   run for i in $(seq 600); do [ -e moderated ] && break; sleep 0.1; done; echo slow; cat results/marks/total/total.txt
 END
+expect_run 1
+expect_output moderator slow 'ann 12'
 grep -q "report was skipped, since total didn't succeed" errors
 
 # A helper gets only the marks of those that it names itself, and no papers with them.
@@ -101,8 +91,7 @@ sh ask.sh b/m a/m c/m b/../a/m b/../../access.log b essays/ann.txt
 "$GATEKEEPER" get essays/ann.txt
 END
 
-expect 0 b/m 'from b' 'a/m 1' 'c/m 1' 'b/../a/m 1' 'b/../../access.log 1' 'b 1' \
-  'essays/ann.txt 1' 'get 1' 'get 1' 'It was a dark night.' <<'END'
+cat > rules <<'END'
 helper a
   run sh save.sh m 'from a'
 helper b
@@ -114,6 +103,9 @@ helper c
   read essays/
   after b
 END
+expect_run 0
+expect_output b/m 'from b' 'a/m 1' 'c/m 1' 'b/../a/m 1' 'b/../../access.log 1' 'b 1' \
+  'essays/ann.txt 1' 'get 1' 'get 1' 'It was a dark night.'
 
 # Marks that have been touched are listed, but refused. A new mode or a backup does no harm.
 cat > a.sh <<'END'
@@ -136,17 +128,19 @@ cat > b.sh <<'END'
 sh ask.sh a/changed a/kept a/linked a/piped a/removed a/restored a/unsent
 END
 
-expect 0 a/changed a/kept a/linked a/piped a/removed a/restored 'a/changed 1' 'ann 7' \
-  'a/linked 1' 'a/piped 1' 'a/removed 1' 'a/restored 1' 'a/unsent 1' <<'END'
+cat > rules <<'END'
 helper a
   run sh a.sh
 helper b
   run sh b.sh
   after a
 END
+expect_run 0
+expect_output a/changed a/kept a/linked a/piped a/removed a/restored 'a/changed 1' 'ann 7' \
+  'a/linked 1' 'a/piped 1' 'a/removed 1' 'a/restored 1' 'a/unsent 1'
 
 # A helper that had papers hidden hasn't succeeded, though it exits with 0.
-expect 1 scripts/ann/q1.txt <<'END'
+cat > rules <<'END'
 helper checker
   run ln -s ../../late/bob papers/scripts/bob; "$GATEKEEPER" list
   read scripts/*/q1.txt
@@ -157,4 +151,6 @@ helper total
   after idle
   after checker
 END
+expect_run 1
+expect_output scripts/ann/q1.txt
 grep -q "total was skipped, since checker didn't succeed" errors

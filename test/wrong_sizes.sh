@@ -1,6 +1,6 @@
 #!/bin/sh
 # Files in /proc and /sys report a wrong size, as those on some mounted drives do.
-set -eu
+. "$(dirname "$0")/support.sh"
 
 mkdir papers
 echo 'ann 71' > first
@@ -16,5 +16,5 @@ for file in /proc/version /sys/devices/system/cpu/online; do
 done
 END
 
-"$PROGRAM" run --rules rules --papers papers --results results
+expect_run 0
 cmp first results/marks/scorer/totals
