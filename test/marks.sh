@@ -26,11 +26,9 @@ test $code = 2
 END
 
 cat > doomed.py <<'END'
-import os, signal, socket
-gatekeeper = socket.socket(socket.AF_UNIX)
-gatekeeper.connect("results/socket")
-gatekeeper.sendall(b"marks totals\n")
-assert gatekeeper.recv(3) == b"ok\n"
+import os, signal
+from support import begin_marks
+gatekeeper = begin_marks("totals")
 gatekeeper.sendall(b"9000000\n" + b"x" * 5000000)
 os.kill(os.getpid(), signal.SIGKILL)
 END

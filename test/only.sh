@@ -88,10 +88,7 @@ expect_errors 'oral was left out' 'total was left out' 'quiz failed with exit co
 
 # Those that are left out need no open files, and nor do repeats.
 printf 'helper h%s\nrun echo wrong\n' $(seq 3000) >> rules
-files_for_one=$(
-  cd "$test_folder"
-  python3 -B -c 'import support; print(support.files_needed(1, is_in_terminal=True))'
-)
+files_for_one=$(python3 -c 'from support import *; print(files_needed(1, is_in_terminal=True))')
 (ulimit -n "$files_for_one" && expect_run 0 $(only $(yes essays | head -n 10000)))
 expect_output essays
 printf 'gatekeeper: %s was left out\n' oral quiz total $(seq -f h%g 3000) | diff - errors

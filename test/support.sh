@@ -1,7 +1,10 @@
 # What the shell scripts share.
 set -eu
 
-test_folder=$(dirname "$0")
+test_folder=$(cd "$(dirname "$0")" && pwd)
+
+# A script's own lines of Python can import support.py.
+export PYTHONPATH="$test_folder" PYTHONDONTWRITEBYTECODE=1
 
 # expect_run CODE OPTION... runs the file `rules`, and compares the exit code. What the run printed
 # is left in the files `output` and `errors`.
