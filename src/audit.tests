@@ -15,9 +15,10 @@ fn stranger() -> Caller {
   Roster { gatekeeper_pid: 10 }.identify(connection)
 }
 
-fn logged_requests() -> List<Text> {
-  io.read_text("log").lines().map(line => json.decode<Entry>(line).request)
-}
+// Reads the text of a log, for any test.
+pub fn entries_in(log: Str) -> List<Entry> { log.lines().map(line => json.decode<Entry>(line)) }
+
+fn logged_requests() -> List<Text> { entries_in(io.read_text("log")).map(entry => entry.request) }
 
 fn hold_log_for(time: Duration) {
   _lock = io.lock("log")

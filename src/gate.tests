@@ -1,5 +1,4 @@
 import fake_net
-import json
 import semaphore
 import sim
 import sockets
@@ -104,20 +103,17 @@ fn Gate.ask(self, who: Who, bytes: [u8]) -> Text {
   near.add(bytes) catch _ {}
   Net.shutdown(near)
   @answer(far)
-  var reply = List<u8>()
-  while (near.next() catch _ { none }) is some(chunk) { reply.append(chunk) }
-  reply.utf8_lossy()
+  wire.read_to_end(near)
 }
 
 fn ask(who: Who, bytes: [u8]) -> Text { new_gate().ask(who, bytes) }
 
 fn refusal(reason: Refusal) -> Text { "refused {reason.message}\n" }
 
+// Each entry's outcome, helper and request.
 fn logged() -> List<Text> {
-  io.read_text("log").lines().map(line => {
-    entry = json.decode<audit.Entry>(line)
-    "{entry.outcome} {entry.helper else "-"} {entry.request}"
-  })
+  audit.entries_in(io.read_text("log"))
+    .map(entry => { "{entry.outcome} {entry.helper else "-"} {entry.request}" })
 }
 
 test "each helper gets its own papers and no others, and it's all logged" {

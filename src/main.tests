@@ -2,7 +2,6 @@
 // scripts in test/ use real processes.
 import exec { Script }
 import file_details
-import json
 import net
 import sim
 import tasks
@@ -12,6 +11,7 @@ import server/scenarios {
 }
 import ./audit
 import ./model { HelperNumber, Items, Read, Tree, Waits }
+import ./wire
 
 with scenarios
 
@@ -356,13 +356,7 @@ test "whichever helpers are named, no other starts, and the run succeeds just if
 
 fn expect_on_time(drawn: Waits, plan: Plan) {
   waits = model.without_circles(drawn)
-  var text = ""
-  for at, afters in waits {
-    text.add("helper h{at}\nrun h{at}\n")
-    for named in afters { text.add("after h{named}\n") }
-  }
-
-  with_rules(text, () => {
+  with_rules(model.rules_for(waits), () => {
     for at, length in plan.minutes {
       script = Script { steps: [:sleep(1m * length)], code: if plan.broken == at { 3 } else { 0 } }
       Exec.register("/bin/sh", script, ["h{at}"])
@@ -538,7 +532,7 @@ test "a later run keeps the earlier marks and log" {
     expect run_command("GATEKEEPER_SOCKET=results/socket list").exit_code == 1
     expect process.wait_for_exit(70s) == 0
     expect read_file("results/marks/a/ann") == "71"
-    expect (read_file("results/access.log") else "").lines() is ["earlier", _]
+    expect log_text().lines() is ["earlier", _]
   })
 }
 
@@ -576,12 +570,12 @@ test "the client reports a stranger's refusal" {
   })
 }
 
-// The log's entries, without their times and pids.
-fn logged() -> List<Text> {
-  (read_file("results/access.log") else "").lines().map(line => {
-    entry = json.decode<audit.Entry>(line)
-    "{entry.outcome} {entry.request}: {entry.reason else ""}"
-  })
+fn log_text() -> Text { read_file("results/access.log") else "" }
+
+// Each entry's outcome, request and reason.
+fn logged_reasons() -> List<Text> {
+  audit.entries_in(log_text())
+    .map(entry => { "{entry.outcome} {entry.request}: {entry.reason else ""}" })
 }
 
 // Runs `f` on the program's machine, with a connection to the gatekeeper.
@@ -600,7 +594,7 @@ test "a caller that's still waiting is logged, when the last helper ends or a si
       expect process.wait_for_exit(40s) == if is_signaled { 143 } else { 0 }
     })
 
-    expect logged() == ["refused : the gatekeeper was stopping"]
+    expect logged_reasons() == ["refused : the gatekeeper was stopping"]
   })
 }
 
@@ -614,7 +608,7 @@ test "a request that comes just after the last helper ends is still heard" {
       expect process.wait_for_exit(1s) == 0
     })
 
-    expect logged() == ["refused list: the caller wasn't traced to a helper"]
+    expect logged_reasons() == ["refused list: the caller wasn't traced to a helper"]
   })
 }
 
@@ -629,7 +623,7 @@ test "after a signal, the run waits for a log that's slow to take its last entri
     })
 
     expect process.wait_for_exit(5s) == 143
-    expect logged() == ["refused : the gatekeeper was stopping"]
+    expect logged_reasons() == ["refused : the gatekeeper was stopping"]
   })
 }
 
@@ -644,7 +638,7 @@ test "a run waits for as long as another program locks its log" {
     })
 
     expect process.wait_for_exit(5s) == 0
-    expect logged() == ["refused list: the caller wasn't traced to a helper"]
+    expect logged_reasons() == ["refused list: the caller wasn't traced to a helper"]
   })
 }
 
@@ -689,7 +683,7 @@ test "however early a run ends, its caller is logged and its helpers are warned"
     if operation == 90 { expect caller is none }  // So no operation was left out.
     if caller is some(connection) {
       expect exit_code == if is_signaled { 143 } else { 2 }
-      expect logged().size == if connection is none { 0 } else { 1 }
+      expect logged_reasons().size == if connection is none { 0 } else { 1 }
 
       // Helpers that had their minute have ended by themselves.
       working = Exec.calls.count(words => words.has("work"))
@@ -774,9 +768,7 @@ fn send(bytes: [u8]) -> net.Conn {
 fn finish(connection: net.Conn, bytes: [u8] = []) -> Text {
   connection.add(bytes)
   Net.shutdown(connection)
-  var reply = List<u8>()
-  while (connection.next() catch _ { none }) is some(chunk) { reply.append(chunk) }
-  reply.utf8_lossy()
+  wire.read_to_end(connection)
 }
 
 const a_then_total = "helper a\nrun work\nhelper total\nrun work\nafter a"
@@ -940,7 +932,7 @@ test "callers that are waiting for a place when a signal comes are refused and l
     expect process.wait_for_exit(5s) == 143 and times_crowded(process) == 0
     for n in [2, 3] {
       expect callers[n].next()?.utf8_lossy() == "refused the gatekeeper was stopping\n"
-      expect logged().has("refused marks {n}: the gatekeeper was stopping")
+      expect logged_reasons().has("refused marks {n}: the gatekeeper was stopping")
     }
   })
 }
@@ -980,9 +972,8 @@ test "however and whenever the log is cleared, no request fails and no later ent
     if operation == 120 { expect was_cleared is none }  // So no operation was left out.
     expect reply == expected
     expect finish(send("list\n")) == "ok\n8\nkey.txt\nend\n"
-    lines =
-      io.read_text("results/access.log").lines().filter(line => line is not "earlier" | "and later")
-    expect lines.map(line => json.decode<audit.Entry>(line).request).last() == "list"
+    added = log_text().trim_prefix("earlier\n").trim_prefix("and later\n")
+    expect audit.entries_in(added).last()?.request == "list"
     expect process.wait_for_exit(2m) == 0
   })
 }

@@ -152,6 +152,17 @@ pub type HelperNumber = Int where 0 <= it <= 4
 pub type Afters = List<HelperNumber> where it.size <= 3
 pub type Waits = [Afters; 5]
 
+// The text of those helpers' rules. Each one's command is its own name.
+pub fn rules_for(waits: Waits) -> Text {
+  var text = ""
+  for at, afters in waits {
+    text.add("helper h{at}\nrun h{at}\n")
+    for named in afters { text.add("after h{named}\n") }
+  }
+
+  text
+}
+
 // Whether one helper is the other, or would wait for it within so many steps.
 pub fn leads_to(waits: Waits, from: Int, to: Int, steps: Int = 5) -> Bool {
   from == to or (steps > 0 and waits[from].any(next => leads_to(waits, next, to, steps - 1)))

@@ -3,11 +3,7 @@ import ./rules { Rules }
 
 test "whatever waits for what, helpers that could run together are all counted" (drawn: Waits) {
   waits = model.without_circles(drawn)
-  text = List.filled_by(5, at => {
-    "helper h{at}\nrun x\n" + waits[at].map(named => "after h{named}\n").join("")
-  })
-
-  counted = most_at_once(Rules.parse(text.join("")).helpers)
+  counted = most_at_once(Rules.parse(model.rules_for(waits)).helpers)
   for bits in 0..32 {
     group = [0, 1, 2, 3, 4].filter(at => (bits >> at) & 1 == 1)
     if group.all(a => group.all(b => a == b or not model.leads_to(waits, a, b))) {

@@ -77,18 +77,18 @@ test "each helper may read just what the lines below its own name give" (
 }
 
 test "the first `after` line that's part of a circle is reported" (waits: Waits) {
-  var lines = List<Text>(), mistakes = List<Mistake>()
+  var line_number = 0, mistakes = List<Mistake>()
   for at, afters in waits {
-    lines += ["helper h{at}", "run x"]
+    line_number += 2  // Its `helper` and `run` lines come first.
     for named in afters {
-      lines.push("after h{named}")
+      line_number += 1
       if leads_to(waits, named, at) {
-        mistakes.push(Mistake { line_number: lines.size, message: "h{at} would wait for itself" })
+        mistakes.push(Mistake { line_number, message: "h{at} would wait for itself" })
       }
     }
   }
 
-  rules = Rules.parse(lines.join("\n")) catch mistake {
+  rules = Rules.parse(model.rules_for(waits)) catch mistake {
     expect mistakes.first() == mistake
     return
   }

@@ -13,6 +13,13 @@ fn channel_pair() -> (Channel, Channel) {
   (Channel.new(near), Channel.new(far))
 }
 
+// All that comes on a connection until it ends or breaks, for any test.
+pub fn read_to_end(connection: net.Conn) -> Text {
+  var received = List<u8>()
+  while (connection.next() catch _ { none }) is some(chunk) { received.append(chunk) }
+  received.utf8_lossy()
+}
+
 fn body_from(edit channel: Channel) -> List<u8> {
   var body = List<u8>()
   _ = channel.receive_body(piece => body.extend(piece))
