@@ -10,14 +10,14 @@ import server/scenarios {
   CommandResult, HostProcess, main_host, read_file, run_command, start_command, wait, write_file,
 }
 import ./audit
-import ./model { HelperNumber, Items, Read, Tree, Waits }
+import ./model { HelperNumber, Waits }
 import ./wire
 
 with scenarios
 
-const run_line = "run --rules rules --papers papers --results results"
+pub const run_line = "run --rules rules --papers papers --results results"
 
-fn with_rules(text: Str, scene: fn()) {
+pub fn with_rules(text: Str, scene: fn()) {
   scenarios.run(
     main,
     autostart: false,
@@ -43,10 +43,8 @@ test "a mistake in the rules stops the run before any helper starts" {
   })
 }
 
-const essays_and_key: [Str] = ["papers/essays/ann.txt", "papers/answers/key.txt"]
-
 // Expects a run to report just these problems, to start nothing, and to leave the disk as it was.
-fn expect_stopped(problems: [Str], command: Str = run_line) {
+pub fn expect_stopped(problems: [Str], command: Str = run_line) {
   before = disk_contents()
   stderr = problems.map(problem => "gatekeeper: \"rules\", {problem}\n").join("")
   expect run_command(command) == CommandResult { exit_code: 2, stderr }
@@ -54,154 +52,24 @@ fn expect_stopped(problems: [Str], command: Str = run_line) {
 }
 
 // Each file's contents, and the names outside the papers folder.
-fn disk_contents() -> (Map<Text, List<u8>>, List<Text>) {
+pub fn disk_contents() -> (Map<Text, List<u8>>, List<Text>) {
   entries = main_host().run_function(() => io.walk(".", folder => folder != "papers"))
   (main_host().edit_disk(disk => disk.files), entries.map(entry => entry.name))
 }
 
-fn write_earlier_results() {
+pub fn write_earlier_results() {
   write_file("results/marks/checker/words.txt", "ann 5")
   write_file("results/access.log", "earlier\n")
 }
 
-test "a `read` line that gives no papers stops the run, and the results stay as they were" {
-  (pattern, question) = each(
-    ("essays", " Did you mean essays/?"),
-    ("ess*", " Did you mean ess*/?"),
-    ("esays/", ""),
-    ("resits/", ""),
-    ("resits", ""),
-    ("essays/*.TXT", ""),
-    ("essays/ # note", ""),
-    ("essays/ann.txt/", ""),
-  )
+pub const by_candidate = "helper checker\nrun work\nread scripts/*/q1.txt"
 
-  with_rules("helper checker\n  run work\n  read {pattern}", () => {
-    for paper in essays_and_key { write_file(paper, "") }
-    main_host().run_function(() => io.make_folders("papers/resits/empty"))
-    if each(false, true) { write_earlier_results() }
-    expect_stopped(["line 3: {pattern} gives checker no papers.{question}"])
-  })
-}
-
-test "every line that gives no papers is reported in order, and a good one excuses none" {
-  text = """
-    helper checker
-      run work
-      read essays/ # note
-      read essays/ann.txt
-      read essays/*.TXT
-
-    helper scorer
-      read essays/
-      read anwsers/key.txt
-      run work
-    """
-
-  with_rules(text, () => {
-    for paper in essays_and_key { write_file(paper, "") }
-    expect_stopped([
-      "line 3: essays/ # note gives checker no papers.",
-      "line 5: essays/*.TXT gives checker no papers.",
-      "line 9: anwsers/key.txt gives scorer no papers.",
-    ])
-  })
-}
-
-test "lines may overlap or be commented out, and a helper needs none" {
-  text =
-    "helper idle\nrun work\nhelper a\nrun work\nread essays/\nread essays/ann.txt\n# read resits/"
-  with_rules(text, () => {
-    for paper in essays_and_key { write_file(paper, "") }
-    expect run_command(run_line) == CommandResult { exit_code: 0 }
-    expect Exec.calls.size == 2
-  })
-}
-
-const by_candidate = "helper checker\nrun work\nread scripts/*/q1.txt"
-
-fn make_link(target: Path, place: Path) {
+pub fn make_link(target: Path, place: Path) {
   main_host().run_function(() => file_details.make_symlink(target, place))
 }
 
-fn shut_folder(folder: Path) {
+pub fn shut_folder(folder: Path) {
   main_host().run_function(() => file_details.chmod(folder, 0o100))
-}
-
-test "a link in place of a candidate's folder stops the run, wherever it leads" {
-  with_rules(by_candidate, () => {
-    for paper in ["papers/scripts/ann/q1.txt", "late/bob/q1.txt"] { write_file(paper, "") }
-    make_link(each("../../late/bob", "ann", "../key.txt", "nowhere"), "papers/scripts/bob")
-    write_earlier_results()
-    expect_stopped(["line 3: scripts/bob is a symbolic link, so checker gets no papers below it."])
-  })
-}
-
-test "a line break in the name of a paper or of its folder stops the run" {
-  (paper, shown) = each(
-    ("scripts/bob/q\n1.txt", `scripts/bob/q\x0a1.txt`),
-    ("scripts/b\nob/q1.txt", `scripts/b\x0aob`),
-  )
-
-  with_rules("helper checker\nrun work\nread scripts/*/q*.txt", () => {
-    for path in ["scripts/ann/q1.txt", paper] { write_file("papers/{path}", "") }
-    expect_stopped(["line 3: {shown} has a line break in its name, so it's hidden from checker."])
-  })
-}
-
-test "a folder that can't be listed stops the run" {
-  with_rules(by_candidate, () => {
-    for name in ["ann", "bob"] { write_file("papers/scripts/{name}/q1.txt", "") }
-    shut_folder("papers/scripts/bob")
-    expect_stopped(["line 3: scripts/bob can't be listed for checker: access is denied."])
-  })
-}
-
-test "what no line reaches doesn't matter, and nor does a link that the line itself gives" {
-  with_rules("{by_candidate}\nread scripts/ann/\nread latest", () => {
-    for path in ["scripts/ann/q1.txt", "scripts/to\ndo", "scripts/bob/old/q1.txt", "a\nb/q1.txt"] {
-      write_file("papers/{path}", "")
-    }
-
-    make_link("../bob", "papers/scripts/ann/partner")
-    make_link("../ann", "papers/scripts/bob/partner")
-    make_link("scripts", "papers/latest")
-    shut_folder("papers/scripts/bob/old")
-    expect run_command(run_line) == CommandResult { exit_code: 0 }
-  })
-}
-
-type Reads = List<Read> where it.size <= 2
-
-test "whatever the papers and the rules, helpers start only if every line is sound" (
-  items: Items,
-  first: Reads,
-  second: Reads,
-) {
-  tree = Tree.of(items)
-  var lines = List<Text>(), problems = List<Text>()
-  for (helper, reads) in [("first", first), ("second", second)] {
-    lines += ["helper {helper}", "run work"]
-    for line in reads {
-      lines.push("read {line.text()}")
-      problems += tree.problems(helper, line.text()).map(words => "line {lines.size}: {words}")
-    }
-  }
-
-  with_rules(lines.join("\n"), () => {
-    main_host().run_function(() => {
-      io.remove("papers/key.txt")
-      tree.make()
-    })
-
-    write_earlier_results()
-    if problems.is_empty() {
-      expect run_command(run_line) == CommandResult { exit_code: 0 } and Exec.calls.size == 2
-      expect (first + second).all(line => tree.can_list_all(line.text()))
-    } else {
-      expect_stopped(problems.map(problem => problem[..]))
-    }
-  })
 }
 
 test "a mistake in the rules' form is reported alone" {
@@ -236,12 +104,6 @@ test "an `after` line that names no helper is reported ahead of a circle" {
   })
 }
 
-test "a waiting helper's `read` lines are checked before anything starts" {
-  with_rules("helper a\nrun work\nhelper b\nrun work\nafter a\nread late.txt", () => {
-    expect_stopped(["line 6: late.txt gives b no papers."])
-  })
-}
-
 test "the rules may begin with a byte-order mark" {
   with_rules("\u{feff}helper a\nrun work", () => { expect run_command(run_line).exit_code == 0 })
 }
@@ -273,7 +135,7 @@ test "a signal stops the helpers, and one that ignores it is killed after 3 seco
 }
 
 // The commands of the helpers that have started, in order.
-fn started() -> List<Text> { Exec.calls.map(words => words[2]) }
+pub fn started() -> List<Text> { Exec.calls.map(words => words[2]) }
 
 test "a helper starts as soon as those it names have succeeded, whatever else is running" {
   with_rules("helper b\nrun work\nafter a\nafter a\nhelper a\nrun work\nhelper c\nrun hang", () => {
@@ -413,95 +275,6 @@ test "a helper that has waited and can't start ends the run, as any other would"
     expect process.wait_for_exit(5s) == 2 and started() == ["work", "hang", "unfit"]
     expect process.stderr()
       == "gatekeeper: b was stopped\ngatekeeper: can't start c: /bin/sh isn't a program\n"
-  })
-}
-
-fn run_only(names: [Str]) -> Text { run_line + names.map(name => " --only {name}").join("") }
-
-const three_parts = """
-  helper quiz
-    run break
-  helper oral
-    run hang
-    read orals/
-  helper essays
-    run work
-    read key.txt
-  """
-
-test "only the named helper starts, once those that are left out have been reported in order" {
-  with_rules(three_parts, () => {
-    write_file("results/marks/quiz/score.txt", "ann 7")
-    process = start_command(each(run_only(["essays"]), run_only(["essays", "essays"])))
-    wait(1s)
-    expect process.stderr() == "gatekeeper: quiz was left out\ngatekeeper: oral was left out\n"
-    expect process.wait_for_exit(70s) == 0 and started() == ["work"]
-    expect read_file("results/marks/quiz/score.txt") == "ann 7"
-  })
-}
-
-test "a named helper that fails still fails the run, whatever the order of the names" {
-  with_rules(three_parts, () => {
-    stderr = "gatekeeper: oral was left out\ngatekeeper: quiz failed with exit code 3\n"
-    expect run_command(run_only(each(["essays", "quiz"], ["quiz", "essays"])))
-      == CommandResult { exit_code: 1, stderr }
-    expect started() == ["break", "work"]
-  })
-}
-
-test "the first --only that names no helper stops the run, ahead of the check" {
-  with_rules(three_parts, () => {
-    if each(false, true) { write_earlier_results() }
-    if each(false, true) { main_host().run_function(() => io.remove_tree("papers")) }
-    before = disk_contents()
-    name = each("esays", "essay", "Essays", "essays,quiz", "../essays", "")
-    stderr = "gatekeeper: --only: there's no helper named {name}\n"
-    expect run_command("{run_line} --only oral --only={name} --only aural")
-      == CommandResult { exit_code: 2, stderr }
-    expect Exec.calls.is_empty() and disk_contents() == before
-  })
-}
-
-test "a mistake in the form of a helper that's left out is reported ahead of a wrong --only" {
-  (line, message) = each(
-    ("raed key.txt", "expected `helper`, `run`, `read` or `after`"),
-    ("after c", "there's no helper named c"),
-    ("after b", "b would wait for itself"),
-  )
-
-  with_rules("helper a\nrun work\nhelper b\nrun work\n{line}", () => {
-    expect_stopped(["line 5: {message}"], run_only(["a", each("a", "nobody")]))
-  })
-}
-
-test "a named helper's `read` lines are checked before any helper is reported as left out" {
-  with_rules(three_parts, () => {
-    expect_stopped(["line 5: orals/ gives oral no papers."], run_only(["essays", "oral"]))
-  })
-}
-
-test "what hides papers only from a helper that's left out doesn't matter" {
-  with_rules("{by_candidate}\nhelper scorer\nrun work\nread key.txt", () => {
-    write_file("papers/scripts/ann/q1.txt", "")
-    shut_folder("papers/scripts/ann")
-    make_link("ann", "papers/scripts/bob")
-    expect run_command(run_only(["scorer"]))
-      == CommandResult { exit_code: 0, stderr: "gatekeeper: checker was left out\n" }
-  })
-}
-
-test "a named helper that waits for one that's left out is skipped, and the others carry on" {
-  with_rules("{three_parts}\nhelper total\nrun hang\nafter essays\nafter quiz", () => {
-    write_file("results/marks/quiz/score.txt", "ann 7")
-    stderr = """
-      gatekeeper: quiz was left out
-      gatekeeper: oral was left out
-      gatekeeper: total was skipped, since quiz didn't succeed
-
-      """
-
-    expect run_command(run_only(["essays", "total"])) == CommandResult { exit_code: 1, stderr }
-    expect started() == ["work"]
   })
 }
 
