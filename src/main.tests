@@ -10,7 +10,6 @@ import server/scenarios {
   CommandResult, HostProcess, main_host, read_file, run_command, start_command, wait, write_file,
 }
 import ./audit
-import ./model { HelperNumber, Waits }
 import ./wire
 
 with scenarios
@@ -108,242 +107,10 @@ test "the rules may begin with a byte-order mark" {
   with_rules("\u{feff}helper a\nrun work", () => { expect run_command(run_line).exit_code == 0 })
 }
 
-test "the helpers run side by side" {
-  with_rules("helper a\nrun work\nhelper b\nrun work", () => {
-    expect start_command(run_line).wait_for_exit(70s) == 0
-    expect Exec.calls.size == 2
-  })
-}
-
-test "a helper that fails is reported, and the others go on" {
-  with_rules("helper a\nrun break\nhelper b\nrun work", () => {
-    expect run_command(run_line)
-      == CommandResult { exit_code: 1, stderr: "gatekeeper: a failed with exit code 3\n" }
-  })
-}
-
-test "a signal stops the helpers, and one that ignores it is killed after 3 seconds" {
-  with_rules("helper a\nrun work\nhelper b\nrun hang", () => {
-    process = start_command(run_line)
-    wait(1s)
-    (signal, exit_code) = each((unix.SignalKind.term, 143), (:int, 130), (:hup, 129))
-    process.signal(signal)
-    expect process.wait_for_exit(2900ms) is none
-    expect process.wait_for_exit(2s) == exit_code
-    expect process.stderr() == "gatekeeper: a was stopped\ngatekeeper: b was stopped\n"
-  })
-}
-
 // The commands of the helpers that have started, in order.
 pub fn started() -> List<Text> { Exec.calls.map(words => words[2]) }
 
-test "a helper starts as soon as those it names have succeeded, whatever else is running" {
-  with_rules("helper b\nrun work\nafter a\nafter a\nhelper a\nrun work\nhelper c\nrun hang", () => {
-    process = start_command(run_line)
-    wait(59s)
-    expect started() == ["work", "hang"]
-    wait(2s)
-    expect started() == ["work", "hang", "work"]
-    expect process.wait_for_exit(25h) == 0 and Exec.calls.size == 3
-  })
-}
-
-test "a helper is skipped once all those it names have ended, for the first that didn't succeed" {
-  text = """
-    helper report
-      run work
-      after total
-    helper total
-      run work
-      after quiz
-      after late
-      after early
-    helper early
-      run break
-    helper late
-      run break
-      after quiz
-    helper quiz
-      run work
-    """
-
-  with_rules(text, () => {
-    write_file("results/marks/total/total.txt", "ann 12")
-    stderr = """
-      gatekeeper: early failed with exit code 3
-      gatekeeper: late failed with exit code 3
-      gatekeeper: total was skipped, since late didn't succeed
-      gatekeeper: report was skipped, since total didn't succeed
-
-      """
-
-    expect run_command(run_line) == CommandResult { exit_code: 1, stderr }
-    expect started() == ["break", "work", "break"]
-    expect read_file("results/marks/total/total.txt") == "ann 12"
-  })
-}
-
-type Minutes = Int where 0 <= it <= 2
-
-// How long each helper takes, which one fails, and which ones `--only` names.
-data Plan { minutes: [Minutes; 5], broken: HelperNumber?, only: List<HelperNumber> }
-
-fn Plan.leaves_out(self, at: Int) -> Bool {
-  not @only.is_empty() and @only.all(named => named != at)
-}
-
-// When a helper should end, in minutes, and whether it should have succeeded. It's skipped unless
-// all those it names have.
-fn Plan.expected_end(self, waits: Waits, at: Int) -> (Int, Bool) {
-  if @leaves_out(at) { return (0, false) }
-  ends = waits[at].map(named => @expected_end(waits, named))
-  ready = ends.map(end => end.0).max() else 0
-  if ends.all(end => end.1) { (ready + @minutes[at], @broken != at) } else { (ready, false) }
-}
-
-test "whatever waits for what, each helper starts once and on time, or else is skipped" (
-  drawn: Waits,
-  minutes: [Minutes; 5],
-  broken: HelperNumber?,
-) {
-  expect_on_time(drawn, Plan { minutes, broken, only: [] })
-}
-
-test "whichever helpers are named, no other starts, and the run succeeds just if they all do" (
-  drawn: Waits,
-  plan: Plan,
-) {
-  expect_on_time(drawn, plan)
-}
-
-fn expect_on_time(drawn: Waits, plan: Plan) {
-  waits = model.without_circles(drawn)
-  with_rules(model.rules_for(waits), () => {
-    for at, length in plan.minutes {
-      script = Script { steps: [:sleep(1m * length)], code: if plan.broken == at { 3 } else { 0 } }
-      Exec.register("/bin/sh", script, ["h{at}"])
-    }
-
-    process = start_command(run_line + plan.only.map(at => " --only h{at}").join(""))
-    for minute in 0..=10 {
-      wait(if minute == 0 { 30s } else { 1m })
-      for at, afters in waits {
-        ends = afters.map(named => plan.expected_end(waits, named))
-        is_ready = ends.all(((end, has_succeeded)) => has_succeeded and end <= minute)
-        has_started = is_ready and not plan.leaves_out(at)
-        expect started().count(command => command == "h{at}") == if has_started { 1 } else { 0 }
-      }
-    }
-
-    has_succeeded = if plan.only.is_empty() {
-      plan.broken is none
-    } else {
-      plan.only.all(at => plan.broken != at and started().has("h{at}"))
-    }
-
-    expect process.wait_for_exit(1s) == if has_succeeded { 0 } else { 1 }
-    for at, afters in waits {
-      cause = afters.filter(named => not plan.expected_end(waits, named).1).first()
-      expect process.stderr().lines().filter(line => line.contains("h{at} was "))
-        == if plan.leaves_out(at) {
-          ["gatekeeper: h{at} was left out"]
-        } else if cause is some(named) {
-          ["gatekeeper: h{at} was skipped, since h{named} didn't succeed"]
-        } else {
-          []
-        }
-    }
-  })
-}
-
-test "no helper starts after a signal, even if the one that it names then exits with 0" {
-  with_rules("helper a\nrun stubborn\nhelper b\nrun work\nafter a", () => {
-    Exec.register("/bin/sh", Script { steps: [:sleep(2s)], ignores_signals: true }, ["stubborn"])
-    process = start_command(run_line)
-    wait(1s)
-    process.signal(:term)
-    expect process.wait_for_exit(5s) == 143 and started() == ["stubborn"]
-  })
-}
-
-test "a helper that has waited and can't start ends the run, as any other would" {
-  text = "helper a\nrun work\nhelper b\nrun hang\nhelper c\nrun unfit\nafter a\nhelper d\nrun unfit\nafter a"
-  with_rules(text, () => {
-    process = start_command(run_line)
-    wait(61s)
-    expect not main_host().run_function(() => io.exists("results/socket"))
-    expect process.wait_for_exit(5s) == 2 and started() == ["work", "hang", "unfit"]
-    expect process.stderr()
-      == "gatekeeper: b was stopped\ngatekeeper: can't start c: /bin/sh isn't a program\n"
-  })
-}
-
-test "the results can't be among the papers, where a rule could give them away" {
-  with_rules("helper a\nrun work", () => {
-    result =
-      run_command("run --rules rules --papers papers --results {each("papers/out", "papers", ".")}")
-    expect result.exit_code == 2 and result.stderr.contains("separate folders")
-  })
-}
-
-test "a new results folder is private to the author, whatever the umask" {
-  with_rules("helper a\nrun work", () => {
-    main_host().edit_disk(disk => disk.default_umask = 0)
-    expect run_command(run_line).exit_code == 0
-    found = main_host().run_function(() => file_details.metadata("results", false))
-    expect found?.mode == 0o700
-  })
-}
-
-test "a later run keeps the earlier marks and log" {
-  with_rules("helper a\nrun work", () => {
-    expect run_command(run_line).exit_code == 0
-    main_host().edit_disk(disk => disk.write_file("results/marks/a/ann", "71"))
-    main_host().edit_disk(disk => disk.write_file("results/access.log", "earlier\n"))
-    process = start_command(run_line)
-    wait(1s)
-    expect run_command("GATEKEEPER_SOCKET=results/socket list").exit_code == 1
-    expect process.wait_for_exit(70s) == 0
-    expect read_file("results/marks/a/ann") == "71"
-    expect log_text().lines() is ["earlier", _]
-  })
-}
-
-test "two gatekeepers can't share a results folder" {
-  with_rules("helper a\nrun work", () => {
-    first = start_command(run_line)
-    wait(1s)
-    expect run_command(run_line)
-      == CommandResult { exit_code: 2, stderr: "gatekeeper: another gatekeeper is using results\n" }
-
-    expect first.wait_for_exit(70s) == 0
-  })
-}
-
-test "the client says why it can't ask" {
-  with_rules("", () => {
-    (arguments, words) = each(
-      ("get key.txt", "GATEKEEPER_SOCKET isn't set"),
-      ("GATEKEEPER_SOCKET=/gone get key.txt", "connect"),
-    )
-
-    result = run_command(arguments)
-    expect result.exit_code == 2 and result.stderr.contains(words)
-  })
-}
-
-test "the client reports a stranger's refusal" {
-  with_rules("helper a\nrun work\nread key.txt", () => {
-    _ = start_command(run_line)
-    wait(1s)
-    expect run_command("GATEKEEPER_SOCKET=results/socket get key.txt") == CommandResult {
-      exit_code: 1,
-      stderr: "gatekeeper: refused: the caller wasn't traced to a helper\n",
-    }
-  })
-}
-
-fn log_text() -> Text { read_file("results/access.log") else "" }
+pub fn log_text() -> Text { read_file("results/access.log") else "" }
 
 // Each entry's outcome, request and reason.
 fn logged_reasons() -> List<Text> {
@@ -427,15 +194,6 @@ test "a run whose log is missing an entry fails, though its helpers succeeded" {
   })
 }
 
-test "a helper that can't start doesn't get the earlier ones killed without warning" {
-  with_rules("helper a\nrun work\nhelper b\nrun unfit", () => {
-    result = run_command(run_line)
-    expect result.exit_code == 2 and result.stderr.contains("can't start b")
-    expect Exec.signals.first() == :term
-    expect not main_host().run_function(() => io.exists("results/socket"))
-  })
-}
-
 test "however early a run ends, its caller is logged and its helpers are warned" {
   (last_command, is_signaled) = each(("work", true), ("unfit", true), ("unfit", false))
   with_rules("helper a\nrun work\nhelper b\nrun work\nhelper c\nrun {last_command}", () => {
@@ -468,47 +226,6 @@ test "however early a run ends, its caller is logged and its helpers are warned"
 
 fn try_to_connect() -> net.Conn? {
   net.connect_at("results/socket") catch _ { none }
-}
-
-// Runs the client against a stand-in for the gatekeeper, which sends `reply` and no more.
-fn client_given(reply: [u8], arguments: Str) -> CommandResult {
-  main_host().run_function(() => {
-    listener = net.listen_at("stand-in")
-    client = start_command("GATEKEEPER_SOCKET=stand-in {arguments}")
-    :ok(connection) = listener.next_client() else panic("the client calls")
-    connection.add(reply)
-    Net.shutdown(connection)
-    exit_code = client.wait_for_exit(1m) else panic("the client ends when the reply does")
-    CommandResult { exit_code, stdout: client.stdout(), stderr: client.stderr() }
-  })
-}
-
-test "the client succeeds only once the gatekeeper's whole reply has come" {
-  with_rules("", () => {
-    (arguments, reply) = each(
-      ("get key.txt", "ok\n4\nend\nend\n"),
-      ("list", "ok\n2\na\nend\n"),
-      ("get-marks a/m", "ok\n1\n7end\n"),
-      ("list-marks", "ok\n4\na/m\nend\n"),
-      ("marks ann papers/key.txt", "ok\nok\n"),
-    )
-
-    size = each(0..=reply.size)
-    result = client_given(reply.bytes[..size], arguments)
-    expect result.exit_code == if size == reply.size { 0 } else { 3 }
-  })
-}
-
-test "the client passes on why its marks weren't saved" {
-  with_rules("", () => {
-    (reply, expected) = each(
-      ("refused no\n", CommandResult { exit_code: 1, stderr: "gatekeeper: refused: no\n" }),
-      ("failed full\n", CommandResult { exit_code: 3, stderr: "gatekeeper: failed: full\n" }),
-      ("ok\nfailed full\n", CommandResult { exit_code: 3, stderr: "gatekeeper: failed: full\n" }),
-    )
-
-    expect client_given(reply, "marks ann papers/key.txt") == expected
-  })
 }
 
 // These are the simulator's own numbers.
