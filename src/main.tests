@@ -113,7 +113,7 @@ pub fn started() -> List<Text> { Exec.calls.map(words => words[2]) }
 pub fn log_text() -> Text { read_file("results/access.log") else "" }
 
 // Each entry's outcome, request and reason.
-fn logged_reasons() -> List<Text> {
+pub fn logged_reasons() -> List<Text> {
   audit.entries_in(log_text())
     .map(entry => { "{entry.outcome} {entry.request}: {entry.reason else ""}" })
 }
@@ -234,7 +234,7 @@ const gatekeeper_pid = unix.first_child_pid
 const first_helper_pid = unix.first_child_pid + 1
 
 // Starts a run, and runs `f` on its machine as a child of the first helper.
-fn as_first_helper(rules: Str, max_files: Int = 8192, f: fn(HostProcess)) {
+pub fn as_first_helper(rules: Str, max_files: Int = 8192, f: fn(HostProcess)) {
   with_rules(rules, () => {
     Process.resource_limit.answer_next(:ok(max_files, max_files))
     for (pid, parent) in [(scene_pid, first_helper_pid), (first_helper_pid, gatekeeper_pid)] {
@@ -248,183 +248,17 @@ fn as_first_helper(rules: Str, max_files: Int = 8192, f: fn(HostProcess)) {
   })
 }
 
-fn send(bytes: [u8]) -> net.Conn {
+pub fn send(bytes: [u8]) -> net.Conn {
   connection = net.connect_at("results/socket")
   connection.add(bytes)
   connection
 }
 
 // Sends these bytes and no more, and returns all that comes back.
-fn finish(connection: net.Conn, bytes: [u8] = []) -> Text {
+pub fn finish(connection: net.Conn, bytes: [u8] = []) -> Text {
   connection.add(bytes)
   Net.shutdown(connection)
   wire.read_to_end(connection)
-}
-
-const a_then_total = "helper a\nrun work\nhelper total\nrun work\nafter a"
-
-// What becomes of marks that a helper sends.
-type Fate = saved | too_large | forbidden | not_logged | cut_off | miscounted | refused
-type MarksName = m | n
-data Save { name: MarksName, fate: Fate }
-type Saves = List<Save> where it.size <= 5
-
-const max_file_bytes = 10_000
-
-fn oversized_body() -> Text {
-  "{max_file_bytes + 1}\n{"7".repeat(max_file_bytes + 1)}end\n"
-}
-
-fn Save.make(self) {
-  main_host().edit_disk(disk => {
-    disk.max_file_size = max_file_bytes
-    if @fate is :forbidden { disk.denied = ["results/marks/a"] }
-    if @fate is :not_logged { disk.denied = ["results/access.log"] }
-  })
-
-  reply = finish(send(match @fate {
-    :saved | :forbidden | :not_logged => "marks {@name}\n1\n7end\n"
-    :too_large => "marks {@name}\n{oversized_body()}"
-    :cut_off => "marks {@name}\n9\n7"
-    :miscounted => "marks {@name}\n1\n77end\n"
-    :refused => "marks .{@name}\n1\n7end\n"
-  }))
-
-  expect (reply == "ok\nok\n") == (@fate is :saved)
-  main_host().edit_disk(disk => disk.denied = [])
-}
-
-test "whatever becomes of a helper's saves, it succeeds just if the last of each name was kept" (
-  saves: Saves,
-) {
-  whole = saves.filter(save => save.fate is not :cut_off | :miscounted | :refused)
-  lost = MarksName.all.filter(name => {
-    whole.last_where(save => save.name == name) is some(save) and save.fate is not :saved
-  })
-
-  as_first_helper(a_then_total, process => {
-    for save in saves { save.make() }
-    is_sound = lost.is_empty() and saves.all(save => save.fate is not :not_logged)
-    expect process.wait_for_exit(3m) == if is_sound { 0 } else { 1 }
-    expect started().size == if lost.is_empty() { 2 } else { 1 }
-    for name in MarksName.all {
-      expect process.stderr().contains("the marks a/{name} couldn't be saved") == lost.has(name)
-    }
-  })
-}
-
-test "whichever step of a save the disk fails, no total is made from the draft" {
-  step = each(0..=15)
-  as_first_helper(a_then_total, process => {
-    expect finish(send("marks m\n5\ndraftend\n")) == "ok\nok\n"
-    main_host().edit_disk(disk => disk.failing_changes = [step])
-    reply = finish(send("marks m\n5\nfinalend\n"))
-    if step == 0 { expect reply != "ok\nok\n" }
-    if step == 15 { expect reply == "ok\nok\n" }  // So no step was left out.
-    exit_code = process.wait_for_exit(3m)
-    if reply == "ok\nok\n" {
-      expect started().size == 2 and read_file("results/marks/a/m") == "final"
-    } else {
-      expect started().size == 1 and exit_code == 1
-    }
-  })
-}
-
-test "a save that was under way with one that failed doesn't make up for it" {
-  as_first_helper(a_then_total, process => {
-    main_host().edit_disk(disk => disk.max_file_size = max_file_bytes)
-    (small, large) = ("1\n7end\n", oversized_body())
-    (outer, inner) = each((small, large), (large, small))
-    first = send("marks m\n")
-    _ = tasks.sleep(1s)
-    replies = [finish(send("marks m\n"), inner), finish(first, outer)]
-    expect replies.count(reply => reply == "ok\nok\n") == 1
-    expect process.wait_for_exit(3m) == 1 and started().size == 1
-  })
-}
-
-// Begins a save, and finishes it once its helper has ended, with more than the disk will take.
-fn lose_marks_late() {
-  main_host().edit_disk(disk => disk.max_file_size = max_file_bytes)
-  handed_on = send("marks m\n")
-  _ = tasks.sleep(2m)
-  expect finish(handed_on, oversized_body()).starts_with("ok\nfailed ")
-}
-
-test "marks that are lost after their helper has ended stop those that still wait for it" {
-  as_first_helper("{a_then_total}\nafter slow\nhelper slow\nrun hang", process => {
-    lose_marks_late()
-    expect process.wait_for_exit(25h) == 1 and started() == ["work", "hang"]
-    expect process.stderr().contains("total was skipped, since a didn't succeed")
-  })
-}
-
-test "marks that are lost after their helper has ended fail the run, though none waits for it" {
-  as_first_helper("helper a\nrun work\nhelper slow\nrun hang", process => {
-    lose_marks_late()
-    expect process.wait_for_exit(25h) == 1
-  })
-}
-
-test "a save that's handed on and never finished doesn't fail the run" {
-  as_first_helper(a_then_total, process => {
-    _handed_on = send("marks m\n1\n")
-    expect process.wait_for_exit(3m) == 0
-  })
-}
-
-// Runs `f` as a helper that has room for just two requests.
-fn with_two_places(f: fn(HostProcess)) { as_first_helper("helper a\nrun hang", 43, f) }
-
-const crowded = "gatekeeper: callers have waited ten seconds. Only 2 requests fit at once"
-
-fn times_crowded(process: HostProcess) -> Int {
-  process.stderr().lines().count(line => line == crowded)
-}
-
-test "a caller that's kept waiting for ten seconds is reported once, and then served" {
-  with_two_places(process => {
-    for times in [0, 1] {
-      held = [send("marks m\n"), send("marks n\n")]
-      _ = tasks.sleep(1m)
-      third = send("list\n")
-      _ = tasks.sleep(9s)
-      expect times_crowded(process) == times
-      _ = tasks.sleep(2s)
-      expect times_crowded(process) == 1
-      for connection in held { expect finish(connection, "1\n7end\n") == "ok\nok\n" }
-      expect finish(third) == "ok\n0\nend\n"
-    }
-  })
-}
-
-test "waits add up in one long queue, and not across queues that have emptied" {
-  is_one_queue = each(false, true)
-  with_two_places(process => {
-    _held = send("marks m\n")
-    var queue = List.filled_by(if is_one_queue { 6 } else { 1 }, _ => send("marks n\n"))
-    for _ in 0..4 {
-      if not is_one_queue { queue.push(send("marks n\n")) }
-      _ = tasks.sleep(4s)
-      expect finish(queue.remove(0), "1\n7end\n") == "ok\nok\n"
-      if not is_one_queue { _ = tasks.sleep(1s) }
-    }
-
-    expect times_crowded(process) == if is_one_queue { 1 } else { 0 }
-  })
-}
-
-test "callers that are waiting for a place when a signal comes are refused and logged" {
-  with_two_places(process => {
-    callers = List.filled_by(4, n => send("marks {n}\n"))
-    _ = tasks.sleep(1s)
-    process.signal(:term)
-    expect process.wait_for_exit(5s) == 143 and times_crowded(process) == 0
-    for n in [2, 3] {
-      expect callers[n].next()?.utf8_lossy() == "refused the gatekeeper was stopping\n"
-      expect logged_reasons().has("refused marks {n}: the gatekeeper was stopping")
-    }
-  })
 }
 
 // What the author may do to the log during a run.
