@@ -113,7 +113,7 @@ fn refusal(reason: Refusal) -> Text { "refused {reason.message}\n" }
 // Each entry's outcome, helper and request.
 fn logged() -> List<Text> {
   audit.entries_in(io.read_text("log"))
-    .map(entry => { "{entry.outcome} {entry.helper else "-"} {entry.request}" })
+    .map(entry => "{entry.outcome} {entry.helper else "-"} {entry.request}")
 }
 
 test "each helper gets its own papers and no others, and it's all logged" {
