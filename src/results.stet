@@ -3,7 +3,7 @@ import error
 import io
 
 // No other gatekeeper can use the folder until this is dropped.
-pub unique type Results { folder: Path, lock: io.Lock }
+pub unique type Results { folder: Path, _lock: io.Lock }
 
 // Makes the folder if it's missing, and fails if another gatekeeper is using it.
 pub fn Results.open(folder: Path) -> Results {
@@ -12,7 +12,7 @@ pub fn Results.open(folder: Path) -> Results {
     fail error.other("another gatekeeper is using {folder}")
   }
 
-  Results { folder, lock }
+  Results { folder, _lock: lock }
 }
 
 pub fn Results.open_marks(self) -> io.Folder { io.Folder.open_or_create("{@folder}/marks") }
